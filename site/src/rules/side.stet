@@ -1,0 +1,113 @@
+// One side of the orange: the stack of material on it, and its bruise.
+import ./material { Blow, BlowKind, Material, shielding }
+
+// A side holds this many millimeters, and then nothing more sticks to it.
+pub const capacity = 10
+
+// The force that bare peel stops.
+pub const peel_protection = 5
+
+// Each item of the stack is one millimeter, and the first lies against the peel.
+pub type Side { pub readonly stack: List<Material>, pub readonly bruise: Int }
+  claim @stack.size <= capacity and @bruise >= 0
+
+pub fn Side.new() -> Side { Side { stack: [], bruise: 0 } }
+
+pub fn Side.depth(self) -> Int { @stack.size }
+
+pub fn Side.outermost(self) -> Material? { @stack.last() }
+
+pub fn Side.protection(self, kind: BlowKind) -> Int {
+  claim result >= peel_protection
+
+  peel_protection + @stack.sum(material => Int(shielding(material, kind)))
+}
+
+// Whether this is `before` with nothing or something taken off the outside.
+pub spec fn Side.is_worn_from(self, before: Side) -> Bool {
+  @stack.size <= before.stack.size and @stack == before.stack[..@stack.size]
+}
+
+// Adds as much as there's room for, and returns how much that was.
+pub fn Side.gather(edit self, material: Material, millimeters: u8) -> Int {
+  claim result == min(Int(millimeters), capacity - old @stack.size)
+  claim @stack.size == old @stack.size + result and @bruise == old @bruise
+  claim (old self).is_worn_from(self)
+  claim every at in old @stack.size..@stack.size { @stack[at] == material }
+
+  added = min(Int(millimeters), capacity - @stack.size)
+  @stack.grow_by(added, material)
+  added
+}
+
+// Where the outer layer begins. A layer is an unbroken run of one material.
+fn outer_layer_start(stack: [Material]) -> Int {
+  claim 0 <= result <= stack.size and (stack.is_empty() or result < stack.size)
+  claim every at in result..stack.size { stack[at] == stack.last() }
+  claim result == 0 or stack[result - 1] != stack.last()
+
+  outer = stack.last() else return 0
+  below = stack.find_last_where(material => material != outer) else return 0
+  below + 1
+}
+
+// Takes up to `millimeters` off the outer layer, and returns how much came off. It stops at the
+// layer underneath.
+pub fn Side.wear(edit self, millimeters: u8) -> Int {
+  claim @is_worn_from(old self) and @bruise == old @bruise
+  claim result == old @stack.size - @stack.size
+  claim result == min(Int(millimeters), old @stack.size - outer_layer_start(old @stack))
+
+  lost = min(Int(millimeters), @stack.size - outer_layer_start(@stack))
+  @stack.truncate(@stack.size - lost)
+  lost
+}
+
+// Melts a millimeter of snow, unless something covers it. Returns whether any melted.
+pub fn Side.melt(edit self) -> Bool {
+  claim result == (old @stack.last() == some(Material.snow))
+  claim @stack.size == old @stack.size - (if result { 1 } else { 0 })
+  claim @is_worn_from(old self) and @bruise == old @bruise
+
+  @outermost() == some(Material.snow) and @wear(1) == 1
+}
+
+// Hardens the outer layer if it's wet mud, and returns whether it was.
+pub fn Side.bake(edit self) -> Bool {
+  claim result == (old @stack.last() == some(Material.mud))
+  claim @stack.size == old @stack.size and @bruise == old @bruise
+  claim every at, was in old @stack {
+    is_baked = result and at >= outer_layer_start(old @stack)
+    if is_baked { was == :mud and @stack[at] == :clay } else { @stack[at] == was }
+  }
+
+  if @outermost() != some(Material.mud) { return false }
+  start = outer_layer_start(@stack)
+  @stack[start..].fill(:clay)
+  true
+}
+
+// What a blow did to the side that it met.
+pub data Impact { blow: Blow, protection: Int, bruise: Int, chipped: Material? }
+
+// The whole coat meets the blow, and only then does some of it come off.
+pub fn Side.strike(edit self, blow: Blow) -> Impact {
+  claim result.blow == blow and result.protection == (old self).protection(blow.kind)
+  claim result.bruise == max(0, blow.force - result.protection)
+  claim @bruise == old @bruise + result.bruise
+  claim @is_worn_from(old self)
+
+  // A blow that the coat can stop leaves no mark, and any blow chips a coated side.
+  claim (@bruise > old @bruise) == (blow.force > (old self).protection(blow.kind))
+  claim old @stack.is_empty() or @stack.size < old @stack.size
+
+  protection = @protection(blow.kind)
+  bruise = max(0, Int(blow.force) - protection)
+  chipped = @outermost()
+  @bruise += bruise
+  if chipped is some(material) {
+    _ = @wear(if blow.kind == :thud { material.chips } else { 1 })
+  }
+
+  Impact { blow, protection, bruise, chipped }
+}
