@@ -25,6 +25,7 @@ pub fn layers_of(stack: [Material]) -> List<Layer> {
   var layers = List<Layer>()
   for done, material in stack {
     invariant spelled_out(layers) == stack[..done]
+
     if layers.last()?.material == some(material) {
       layers[layers.size - 1].millimeters += 1
     } else {
