@@ -73,7 +73,7 @@ pub fn Body.advance(edit self, route: Route, orange: Orange, is_held: Bool) -> B
 
   if not is_held {
     @leave_ground(route, gravity * hop_seconds / 2.0)
-  } else if route.cliffs.any(cliff => from <= cliff.x < @x) {
+  } else if route.cliff_between(from, @x) is not none {
     @leave_ground(route, 0.0)
   } else {
     @roll(route, orange)

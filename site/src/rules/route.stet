@@ -89,6 +89,10 @@ pub fn Route.level_at(self, x: F64) -> F64 {
   level
 }
 
+pub fn Route.cliff_between(self, from: F64, to: F64) -> Hazard? {
+  @cliffs.first_where(cliff => from <= cliff.x < to)?.hazard
+}
+
 pub fn Route.slope_at(self, x: F64) -> F64 {
   (@smooth_level_at(x + sample_gap) - @smooth_level_at(x - sample_gap)) / (2.0 * sample_gap)
 }

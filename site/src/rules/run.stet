@@ -1,0 +1,140 @@
+// One trip down the mountain. This decides which side meets what, and side.stet what that does.
+import math { pi }
+import ./body { Body, fruit_radius, step_seconds }
+import ./material { Blow, Material }
+import ./orange { Orange, SideIndex, side_count }
+import ./route { Route }
+import ./side { Impact }
+import ./stretch { Ground, Hazard, HazardKind }
+
+// An ordinary bounce chips the coat, and is too light to bruise even bare peel.
+const bounce = Blow { kind: :thud, force: 4 }
+
+// What happened to a side, for the page to show and sound.
+pub type Change =
+  | gathered(Material)
+  | washed(Material)
+  | baked
+  | melted
+  | bounced(Impact)
+  | struck(Hazard, Impact)
+
+pub data Event { side: SideIndex, change: Change }
+
+// A blow from a hazard, which is kept for the report at the picnic.
+pub data Knock { hazard: Hazard, side: SideIndex, impact: Impact }
+
+pub type Run {
+  pub readonly body: Body,
+  pub readonly orange: Orange = Orange.bare(),
+  pub readonly knocks: List<Knock> = [],
+  pub readonly steps: Int = 0,
+  pub readonly obstacles_passed: Size = 0,
+  // The cliff that the orange has gone over, until it lands.
+  pub readonly falling_from: Hazard? = none,
+  // A side meets the ground once in each turn, however many steps it stays down for.
+  last_touched: SideIndex? = none,
+  thaw: F64 = 0.0,
+  next_to_thaw: SideIndex = 0,
+}
+
+pub fn Run.new(route: Route) -> Run { Run { body: Body.above_summit(route) } }
+
+pub fn Run.seconds(self) -> F64 { F64(@steps) * step_seconds }
+
+pub fn Run.has_arrived(self, route: Route) -> Bool { @body.x >= route.length }
+
+pub fn Run.step(edit self, route: Route, is_held: Bool) -> List<Event> {
+  // On the picnic blanket, the orange just rolls to a stop.
+  if @has_arrived(route) {
+    _ = @body.advance(route, @orange, true)
+    return []
+  }
+
+  var events = List<Event>()
+  @steps += 1
+  has_landed = @move(route, is_held)
+  if is_held and @body.is_grounded { @touch_ground(route, edit events) }
+  if has_landed { @land(route, is_held, edit events) }
+  @meet_obstacle(route, edit events)
+  @warm(route.warmth_at(@body.x), edit events)
+  events
+}
+
+// Returns true if the orange has just landed.
+fn Run.move(edit self, route: Route, is_held: Bool) -> Bool {
+  from = @body.x
+  has_landed = @body.advance(route, @orange, is_held)
+  if route.cliff_between(from, @body.x) is some(cliff) { @falling_from = cliff }
+  if not @body.is_grounded { @last_touched = none }
+  has_landed
+}
+
+fn Run.touch_ground(edit self, route: Route, edit events: List<Event>) {
+  side = @body.side_down(route)
+  if @last_touched == some(side) or @falling_from is not none { return }
+
+  @last_touched = side
+  if roll_on(edit @orange, side, route.ground_at(@body.x)) is some(change) {
+    events.push(Event { side, change })
+  }
+}
+
+fn roll_on(edit orange: Orange, index: SideIndex, ground: Ground) -> Change? {
+  if ground.sticks is some(material) {
+    helping = orange.helping(index, material)
+    added = orange.sides[index].gather(material, helping)
+    return if added > 0 { :gathered(material) } else { none }
+  }
+
+  edit side = orange.sides[index]
+  outermost = try side.outermost()
+  if ground == :slabs and side.bake() { return :baked }
+  if ground == :water and outermost != :clay and side.wear(2) > 0 { return :washed(outermost) }
+  none
+}
+
+// A held orange settles without a bounce, unless it has fallen from a cliff.
+fn Run.land(edit self, route: Route, is_held: Bool, edit events: List<Event>) {
+  side = @body.side_down(route)
+  if @falling_from.take() is some(cliff) {
+    @suffer(cliff, side, edit events)
+  } else if not is_held {
+    events.push(Event { side, change: :bounced(@orange.sides[side].strike(bounce)) })
+  }
+}
+
+// The direction from the orange's center to where a hazard hits it.
+table point_of_impact(kind: HazardKind) -> F64 {
+  :drop     => pi / 2.0
+  :rocks    => pi / 4.0
+  :brambles => 0.0
+  :gulls    => -pi / 2.0
+}
+
+fn Run.meet_obstacle(edit self, route: Route, edit events: List<Event>) {
+  obstacle = route.obstacles.get(@obstacles_passed) else return
+  kind = obstacle.hazard.kind
+  lead = if kind == :gulls { 0.0 } else { fruit_radius * 1.6 }
+  if @body.x + lead < obstacle.x { return }
+
+  @obstacles_passed += 1
+  if @body.clearance(route, @orange) > kind.reach { return }
+  @suffer(obstacle.hazard, @body.side_toward(point_of_impact(kind)), edit events)
+}
+
+fn Run.suffer(edit self, hazard: Hazard, side: SideIndex, edit events: List<Event>) {
+  impact = @orange.sides[side].strike(hazard.blow())
+  @knocks.push(Knock { hazard, side, impact })
+  events.push(Event { side, change: :struck(hazard, impact) })
+}
+
+fn Run.warm(edit self, warmth: F64, edit events: List<Event>) {
+  @thaw += warmth * step_seconds
+  if @thaw < 1.0 { return }
+
+  @thaw -= 1.0
+  side = @next_to_thaw
+  @next_to_thaw = (side + 3) % side_count
+  if @orange.sides[side].melt() { events.push(Event { side, change: :melted }) }
+}
