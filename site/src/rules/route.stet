@@ -3,6 +3,9 @@ import ./stretch { Ground, Hazard, Stretch }
 
 const sample_gap = 10.0
 
+// Evenly spaced rocks would fall in step with the orange's turning, and keep hitting the same side.
+const scatter = [0.0, 30.0, -25.0, 45.0, -10.0]
+
 // A stretch in its place on the route.
 pub data Span { stretch: Stretch, from: F64, to: F64 }
 
@@ -45,7 +48,9 @@ fn obstacles_on(span: Span) -> List<Obstacle> {
 
   spacing = hazard.kind.spacing
   count = (span.stretch.length / spacing).floor().to_int_clamped(0, 100)
-  List.filled_by(count, i => Obstacle { x: span.from + (F64(i) + 0.5) * spacing, hazard })
+  List.filled_by(count, i => {
+    Obstacle { x: span.from + (F64(i) + 0.5) * spacing + scatter[i % scatter.size], hazard }
+  })
 }
 
 // Each slope eases into the next, and natural ground rises and falls a little on the way.

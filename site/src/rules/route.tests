@@ -20,7 +20,7 @@ test "each stretch begins where the last one ends" {
 test "a drop is one cliff, and rocks repeat along their stretch" {
   route = sample()
   expect route.cliffs.map(cliff => cliff.x) == [1000.0]
-  expect route.obstacles.map(rock => rock.x) == [1582.5, 1747.5]
+  expect route.obstacles.map(rock => rock.x) == [1582.5, 1777.5]
   expect (route.level_at(1000.01) - route.level_at(1000.0)).is_near(300.0, 0.1)
   expect route.slope_at(1000.0) < 0.5
 }

@@ -39,3 +39,7 @@ pub data Stretch {
   hazard: Hazard? = none,
   hint: Text = "",
 }
+
+pub fn Stretch.facing(self, name: Str, kind: HazardKind, force: u8) -> Stretch {
+  Stretch { ..self, hazard: Hazard { name, kind, force } }
+}

@@ -1,0 +1,28 @@
+import ./run { Run }
+import ./verdict { ribbons_won_by }
+
+// Starts with the button held, and lets go or presses again at each of these places.
+pub fn follow(route: Route, switches: [F64]) -> Run {
+  var run = Run(route)
+  while not run.has_arrived(route) {
+    _ = run.step(route, switches.count(x => x <= run.body.x) % 2 == 0)
+  }
+
+  run
+}
+
+// Where to let go and press again, to win every ribbon.
+pub table winning_switches(trail: Trail) -> List<F64> {
+  :goat_track => [4500.0, 6400.0, 9950.0, 11850.0, 16200.0]
+}
+
+test "every trail can be run for all three ribbons" {
+  trail = each(Trail.all)
+  expect ribbons_won_by(follow(trail.route(), winning_switches(trail)).orange).size == 3
+}
+
+test "no trail can be won by holding all the way, or by never holding" {
+  route = each(Trail.all).route()
+  expect follow(route, []).orange.freshness() < 80
+  expect follow(route, [-1.0]).orange.freshness() == 0
+}

@@ -1,0 +1,38 @@
+// What the picnic makes of the orange.
+import ./orange { Orange }
+
+pub const easy_peel_limit = 16
+
+pub table Ribbon | title: Str      | goal: Str {
+  flawless       | "Flawless"      | "No bruises"
+  easy_peeler    | "Easy peeler"   | "16 mm of coat or less, in all"
+  chilled        | "Still chilled" | "Some snow left"
+}
+
+pub fn Ribbon.is_won_by(self, orange: Orange) -> Bool {
+  claim if self == :flawless {
+    result == (every side in orange.sides { side.bruise == 0 })
+  }
+
+  claim if self == :chilled {
+    result == (any side in orange.sides { side.stack.has(:snow) })
+  }
+
+  match self {
+    :flawless => orange.freshness() == 100
+    :easy_peeler => orange.total_coat() <= easy_peel_limit
+    :chilled => orange.total_of(:snow) > 0
+  }
+}
+
+pub fn ribbons_won_by(orange: Orange) -> List<Ribbon> {
+  Ribbon.all.filter(ribbon => ribbon.is_won_by(orange))
+}
+
+pub table headline(freshness: Int) -> Str {
+  100     => "Not a mark on it"
+  85..=99 => "Barely a blemish"
+  55..=84 => "Fine, if you cut round it"
+  1..=54  => "Best for juice"
+  else    => "Marmalade"
+}
