@@ -37,6 +37,18 @@ pub type Run {
   thaw: F64 = 0.0,
   next_to_thaw: SideIndex = 0,
 }
+  // Every point of every bruise came from a hazard's blow on that side, by which it exceeded the
+  // protection there.
+  claim every index in 0..side_count {
+    @orange.sides[index].bruise == @knocks.sum(knock => knock.bruise_on(index))
+  }
+  claim every knock in @knocks {
+    knock.impact.bruise == max(0, knock.hazard.force - knock.impact.protection)
+  }
+
+spec fn Knock.bruise_on(self, index: Int) -> Int {
+  if @side == index { @impact.bruise } else { 0 }
+}
 
 pub fn Run.new(route: Route) -> Run { Run { body: Body.above_summit(route) } }
 
@@ -45,6 +57,22 @@ pub fn Run.seconds(self) -> F64 { F64(@steps) * step_seconds }
 pub fn Run.has_arrived(self, route: Route) -> Bool { @body.x >= route.length }
 
 pub fn Run.step(edit self, route: Route, is_held: Bool) -> List<Event> {
+  // A side gains something only while it's held against the ground, and only what lies there.
+  claim every index in 0..side_count {
+    stack = @orange.sides[index].stack
+    every at in old @orange.sides[index].stack.size..stack.size {
+      is_held
+        and @body.is_grounded
+        and index == @body.side_down(route)
+        and route.ground_at(@body.x).sticks == some(stack[at])
+    }
+  }
+
+  // Nothing comes out from under something else. What stays keeps its place, though mud may bake.
+  claim every index in 0..side_count {
+    @orange.sides[index].keeps_order_of(old @orange.sides[index])
+  }
+
   // On the picnic blanket, the orange just rolls to a stop.
   if @has_arrived(route) {
     _ = @body.advance(route, @orange, true)
@@ -124,6 +152,10 @@ fn Run.meet_obstacle(edit self, route: Route, edit events: List<Event>) {
 }
 
 fn Run.suffer(edit self, hazard: Hazard, side: SideIndex, edit events: List<Event>) {
+  // The protection that's recorded is what that side had as the blow arrived.
+  claim @knocks.last()?.impact.protection
+    == some((old @orange.sides[side]).protection(hazard.kind.blow))
+
   impact = @orange.sides[side].strike(hazard.blow())
   @knocks.push(Knock { hazard, side, impact })
   events.push(Event { side, change: :struck(hazard, impact) })

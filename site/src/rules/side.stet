@@ -28,6 +28,13 @@ pub spec fn Side.is_worn_from(self, before: Side) -> Bool {
   @stack.size <= before.stack.size and @stack == before.stack[..@stack.size]
 }
 
+// Whether each millimeter that both have is the same one, apart from mud that has baked.
+pub spec fn Side.keeps_order_of(self, before: Side) -> Bool {
+  every at in 0..min(@stack.size, before.stack.size) {
+    @stack[at] == before.stack[at] or (before.stack[at] == :mud and @stack[at] == :clay)
+  }
+}
+
 // Adds as much as there's room for, and returns how much that was.
 pub fn Side.gather(edit self, material: Material, millimeters: u8) -> Int {
   claim result == min(Int(millimeters), capacity - old @stack.size)
