@@ -1,0 +1,64 @@
+// The game in progress, and the clock that drives it.
+import ./art/paint { mix }
+import ./rules/body { Body, step_seconds }
+import ./rules/run { Run }
+import ./rules/trails { Trail }
+
+pub type Phase = choosing | rolling
+
+// Whatever is holding the button down. Several things can be at once.
+pub type Grip = key(Text) | pointer(Int)
+
+pub var phase = Phase.choosing
+pub var trail = Trail.goat_track
+pub live route = @trail.route()
+pub var run = Run(Trail.goat_track.route())
+
+var grips = Set<Grip>()
+pub live is_held = not @grips.is_empty()
+
+// Frames don't line up with steps, so the orange is drawn partway from its last place to its new
+// one.
+var previous_body = @run.body
+var unspent_seconds = 0.0
+
+// The height that the camera looks at, which follows the ground and not every bounce.
+pub var eye_level = -60.0
+
+pub fn start() {
+  @run = Run(@route)
+  @previous_body = @run.body
+  @unspent_seconds = 0.0
+  @eye_level = -60.0
+  @phase = :rolling
+}
+
+pub fn press(grip: Grip) { @grips.add(grip) }
+
+pub fn release(grip: Grip) { @grips.swap_remove(grip) }
+
+pub fn advance(seconds: F64) {
+  if @phase != :rolling { return }
+
+  @unspent_seconds += seconds
+  while @unspent_seconds >= step_seconds {
+    @unspent_seconds -= step_seconds
+    @previous_body = @run.body
+    _ = @run.step(@route, @is_held)
+  }
+
+  body = shown_body()
+  wanted_level = min(@route.level_at(body.x) - 40.0, body.y + 150.0)
+  @eye_level = mix(wanted_level, @eye_level, (-7.0 * seconds).exp())
+}
+
+pub fn shown_body() -> Body {
+  (from, to) = (@previous_body, @run.body)
+  share = @unspent_seconds / step_seconds
+  Body {
+    ..to,
+    x: mix(from.x, to.x, share),
+    y: mix(from.y, to.y, share),
+    angle: mix(from.angle, to.angle, share),
+  }
+}

@@ -1,0 +1,62 @@
+// The canvas that fills the window. Pressing anywhere on it holds the button.
+import browser
+import ./art/camera { Camera }
+import ./art/fruit { Mood, draw_orange }
+import ./art/land { draw_land }
+import ./art/paint { Pen }
+import ./game
+
+pub view Stage() {
+  <canvas
+    id="stage"
+    role="img"
+    aria-label="The mountainside"
+    on.mount={await animate(element)}
+    on.pointerdown={if event.button == 0 { game.press(:pointer(event.id)) }}
+    // With a handler for moves, the canvas hears of a release that happens outside it.
+    on.pointermove={}
+    on.pointerup={game.release(:pointer(event.id))}
+    on.pointercancel={game.release(:pointer(event.id))}
+    on.contextmenu={event.prevent_default()}
+  ></canvas>
+}
+
+fn animate(canvas: HTMLCanvasElement) {
+  pen = canvas.get_context("2d") else return
+  var last_frame = await Window.next_frame()
+  loop {
+    now = await Window.next_frame()
+
+    // A hidden tab gets no frames, so a long gap counts as a short one.
+    game.advance(min(now - last_frame, 100.0) / 1000.0)
+    last_frame = now
+    fit_to_window(canvas)
+    draw(pen, F64(canvas.width), F64(canvas.height))
+  }
+}
+
+fn fit_to_window(canvas: HTMLCanvasElement) {
+  (width, height) = Window.size()
+  density = min(window.device_pixel_ratio, 2.0)
+  across = (F64(width) * density).to_int_clamped(1, 8192)
+  down = (F64(height) * density).to_int_clamped(1, 8192)
+  if canvas.width != across { canvas.width = across }
+  if canvas.height != down { canvas.height = down }
+}
+
+fn draw(pen: Pen, width: F64, height: F64) {
+  body = game.shown_body()
+  camera = Camera.on(body.x, game.eye_level, width, height)
+  pen.set_transform(camera.zoom, 0, 0, camera.zoom, 0, 0)
+  pen.fill_style = "#9cc7e8"
+  pen.fill_rect(0, 0, camera.width, camera.height)
+  pen.translate(-camera.left, -camera.top)
+  draw_land(pen, camera, game.route)
+  draw_orange(pen, game.run.orange, body, mood())
+}
+
+fn mood() -> Mood {
+  if game.phase != :rolling { return :calm }
+  if game.run.falling_from is not none { return :alarmed }
+  if game.is_held { :intent } else { :gleeful }
+}
