@@ -1,5 +1,6 @@
 // The canvas that fills the window. Pressing anywhere on it holds the button.
 import browser
+import ./art/backdrop { draw_backdrop }
 import ./art/camera { Camera }
 import ./art/fruit { Mood, draw_orange }
 import ./art/land { draw_land }
@@ -31,7 +32,7 @@ fn animate(canvas: HTMLCanvasElement) {
     game.advance(min(now - last_frame, 100.0) / 1000.0)
     last_frame = now
     fit_to_window(canvas)
-    draw(pen, F64(canvas.width), F64(canvas.height))
+    draw(pen, F64(canvas.width), F64(canvas.height), now / 1000.0)
   }
 }
 
@@ -44,12 +45,11 @@ fn fit_to_window(canvas: HTMLCanvasElement) {
   if canvas.height != down { canvas.height = down }
 }
 
-fn draw(pen: Pen, width: F64, height: F64) {
+fn draw(pen: Pen, width: F64, height: F64, seconds: F64) {
   body = game.shown_body()
   camera = Camera.on(body.x, game.eye_level, width, height)
   pen.set_transform(camera.zoom, 0, 0, camera.zoom, 0, 0)
-  pen.fill_style = "#9cc7e8"
-  pen.fill_rect(0, 0, camera.width, camera.height)
+  draw_backdrop(pen, camera, game.route.progress_at(body.x), seconds)
   pen.translate(-camera.left, -camera.top)
   draw_land(pen, camera, game.route)
   draw_orange(pen, game.run.orange, body, mood())
