@@ -4,6 +4,8 @@ import ./rules/body { Body, step_seconds }
 import ./rules/run { Run }
 import ./rules/trails { Trail }
 
+const summit_eye_level = -130.0
+
 pub type Phase = choosing | rolling
 
 // Whatever is holding the button down. Several things can be at once.
@@ -23,13 +25,13 @@ var previous_body = @run.body
 var unspent_seconds = 0.0
 
 // The height that the camera looks at, which follows the ground and not every bounce.
-pub var eye_level = -60.0
+pub var eye_level = summit_eye_level
 
 pub fn start() {
   @run = Run(@route)
   @previous_body = @run.body
   @unspent_seconds = 0.0
-  @eye_level = -60.0
+  @eye_level = summit_eye_level
   @phase = :rolling
 }
 

@@ -1,10 +1,9 @@
 // The canvas that fills the window. Pressing anywhere on it holds the button.
 import browser
-import ./art/backdrop { draw_backdrop }
 import ./art/camera { Camera }
-import ./art/fruit { Mood, draw_orange }
-import ./art/land { draw_land }
+import ./art/fruit { Mood }
 import ./art/paint { Pen }
+import ./art/scene { Scene, draw_scene }
 import ./game
 
 pub view Stage() {
@@ -48,11 +47,7 @@ fn fit_to_window(canvas: HTMLCanvasElement) {
 fn draw(pen: Pen, width: F64, height: F64, seconds: F64) {
   body = game.shown_body()
   camera = Camera.on(body.x, game.eye_level, width, height)
-  pen.set_transform(camera.zoom, 0, 0, camera.zoom, 0, 0)
-  draw_backdrop(pen, camera, game.route.progress_at(body.x), seconds)
-  pen.translate(-camera.left, -camera.top)
-  draw_land(pen, camera, game.route)
-  draw_orange(pen, game.run.orange, body, mood())
+  draw_scene(pen, camera, Scene { route: game.route, run: game.run, body, mood: mood(), seconds })
 }
 
 fn mood() -> Mood {

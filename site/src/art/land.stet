@@ -1,6 +1,6 @@
 // The mountainside, in cross section.
 import browser
-import ../rules/route { Route, Span }
+import ../rules/route { Obstacle, Route, Span }
 import ./camera { Camera }
 import ./colors { ground_color }
 import ./paint { Pen, noise, oval, shade, shape }
@@ -30,6 +30,10 @@ pub fn draw_land(pen: Pen, camera: Camera, route: Route) {
     to = if index == route.spans.size - 1 { camera.right() } else { min(span.to, camera.right()) }
     if from < to { draw_topsoil(pen, route, span, from, to) }
   }
+
+  for cliff in route.cliffs {
+    if camera.sees(cliff.x, 200.0) { draw_cliff_face(pen, route, cliff) }
+  }
 }
 
 // The points along the surface. They keep to fixed places, so that the edge doesn't shimmer.
@@ -47,7 +51,9 @@ fn outline(route: Route, from: F64, to: F64) -> List<(F64, F64)> {
 }
 
 fn draw_topsoil(pen: Pen, route: Route, span: Span, from: F64, to: F64) {
-  top = outline(route, from, to)
+  // Stretches overlap a little, or a hairline would show between them.
+  overlap = if span.stretch.hazard?.kind == some(:drop) { 0.0 } else { 1.0 }
+  top = outline(route, from - overlap, to)
   underside = top.reversed().map(((x, y)) => {
     (x, y + 34.0 + 5.0 * (x / 19.0).sin() + 4.0 * (x / 47.0).sin())
   })
@@ -65,5 +71,24 @@ fn draw_pebbles(pen: Pen, camera: Camera, route: Route) {
     y = route.level_at(x) + 70.0 + 520.0 * noise(slot, 3)
     color = if slot % 3 == 0 { "rgb(0 0 0 / 0.13)" } else { "rgb(255 255 255 / 0.1)" }
     oval(pen, x, y, size, size * 0.62, color, tilt: noise(slot, 4))
+  }
+}
+
+// Crags that widen toward the foot, and hide the straight edge of the cut.
+fn draw_cliff_face(pen: Pen, route: Route, cliff: Obstacle) {
+  (top, height) = (route.level_at(cliff.x) + 26.0, cliff.hazard.cliff_height())
+  count = (height / 52.0).to_int_clamped(1, 100)
+  for ledge in reverse 0..count {
+    y = top + F64(ledge) * (height - 50.0) / F64(count)
+    right = cliff.x + 4.0 + F64(ledge) * 3.0 + noise(ledge, 31) * 12.0
+    left = cliff.x - 30.0 - noise(ledge, 32) * 50.0
+    crag = [
+      (left, y + 16.0),
+      (right - 6.0, y),
+      (right, y + 34.0),
+      (right - 12.0, y + 86.0),
+      (left + 22.0, y + 70.0),
+    ]
+    shape(pen, crag, shade([0x838aa8, 0x636a8c], noise(ledge, 33)))
   }
 }
