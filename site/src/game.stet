@@ -1,4 +1,5 @@
 // The game in progress, and the clock that drives it.
+import ./art/effects { Effects }
 import ./art/paint { mix }
 import ./rules/body { Body, step_seconds }
 import ./rules/run { Run }
@@ -15,6 +16,7 @@ pub var phase = Phase.choosing
 pub var trail = Trail.goat_track
 pub live route = @trail.route()
 pub var run = Run(Trail.goat_track.route())
+pub var effects = Effects()
 
 var grips = Set<Grip>()
 pub live is_held = not @grips.is_empty()
@@ -29,6 +31,7 @@ pub var eye_level = summit_eye_level
 
 pub fn start() {
   @run = Run(@route)
+  @effects = Effects()
   @previous_body = @run.body
   @unspent_seconds = 0.0
   @eye_level = summit_eye_level
@@ -46,9 +49,10 @@ pub fn advance(seconds: F64) {
   while @unspent_seconds >= step_seconds {
     @unspent_seconds -= step_seconds
     @previous_body = @run.body
-    _ = @run.step(@route, @is_held)
+    for event in @run.step(@route, @is_held) { @effects.show(event, @run) }
   }
 
+  @effects.advance(seconds)
   body = shown_body()
   wanted_level = min(@route.level_at(body.x) - 40.0, body.y + 150.0)
   @eye_level = mix(wanted_level, @eye_level, (-7.0 * seconds).exp())

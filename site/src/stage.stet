@@ -46,12 +46,28 @@ fn fit_to_window(canvas: HTMLCanvasElement) {
 
 fn draw(pen: Pen, width: F64, height: F64, seconds: F64) {
   body = game.shown_body()
-  camera = Camera.on(body.x, game.eye_level, width, height)
-  draw_scene(pen, camera, Scene { route: game.route, run: game.run, body, mood: mood(), seconds })
+  camera = Camera.on(body.x, game.eye_level + shake(seconds), width, height)
+  draw_scene(pen, camera, Scene {
+    route: game.route,
+    run: game.run,
+    effects: game.effects,
+    body,
+    mood: mood(),
+    seconds,
+  })
+}
+
+fn shake(seconds: F64) -> F64 {
+  if game.phase != :rolling or Window.matches_media("(prefers-reduced-motion: reduce)") {
+    return 0.0
+  }
+
+  9.0 * game.effects.jolt * (seconds * 70.0).sin()
 }
 
 fn mood() -> Mood {
   if game.phase != :rolling { return :calm }
+  if game.effects.pain > 0.0 { return :hurt }
   if game.run.falling_from is not none { return :alarmed }
   if game.is_held { :intent } else { :gleeful }
 }

@@ -69,5 +69,21 @@ pub fn shade(colors: [Int], share: F64) -> Text {
   "rgb({channels.join(" ")})"
 }
 
+// Writes bold text, centered on the point.
+pub fn lettering(pen: Pen, text: Str, x: F64, y: F64, size: F64, color: Str, outline: Str? = none) {
+  pen.font = "800 {size}px ui-rounded, 'Trebuchet MS', 'Liberation Sans', sans-serif"
+  pen.text_align = :center
+  pen.text_baseline = :middle
+  if outline is some(edge) {
+    pen.stroke_style = edge
+    pen.line_width = size / 4.0
+    pen.line_join = :round
+    pen.stroke_text(text, x, y)
+  }
+
+  pen.fill_style = color
+  pen.fill_text(text, x, y)
+}
+
 expect shade([0x000000, 0x204060, 0xffffff], 0.25) == "rgb(16 32 48)"
 expect shade([0x000000, 0x204060, 0xffffff], 7.0) == "rgb(255 255 255)"
