@@ -5,6 +5,15 @@
 :root {
   color-scheme: light;
   --radius: 12px;
+  --font-size: 16px;
+  --font-sans: ui-rounded, "Trebuchet MS", "Liberation Sans", sans-serif;
+  --font-heading: Georgia, "DejaVu Serif", serif;
+  --ink: #33231c;
+  --paper: #fffaf0;
+  --peel: #ff9d33;
+  --good: #17602c;
+  --good-tint: #cdeccf;
+  --bad: #c92a2a;
 }
 
 main {
@@ -24,4 +33,29 @@ main {
   -webkit-tap-highlight-color: transparent;
 }
 
-.start, .control { position: absolute; left: 2rem; bottom: 2rem }
+.paper {
+  border-radius: 14px;
+  background: var(--paper);
+  color: var(--ink);
+  box-shadow: 0 3px 0 rgb(40 20 30 / 0.25);
+}
+
+.section { display: block; flex: none; height: auto; aspect-ratio: 1 }
+
+.swatch {
+  display: inline-block;
+  width: 0.9em;
+  height: 0.9em;
+  margin-right: 0.3em;
+  border: 1.5px solid;
+  border-radius: 50%;
+  vertical-align: -0.08em;
+}
+
+@media (prefers-reduced-motion: no-preference) {
+  @keyframes arrive {
+    from { opacity: 0; translate: 0 -0.6rem }
+  }
+}
+
+.start { position: absolute; left: 2rem; bottom: 2rem }

@@ -1,5 +1,6 @@
 // The Long Way Down: roll an orange from a mountaintop to a picnic by the sea.
 import ./game
+import ./hud { Hud }
 import ./stage { Stage }
 
 const hold_keys = [" ", "ArrowDown"]
@@ -17,9 +18,7 @@ view Page() {
     if game.phase == :choosing {
       <button class="primary start" autofocus on.click={game.start()}>"Drop the orange"</button>
     } else {
-      <p class="control">
-        if game.is_held { "Rolling" } else { "Bouncing" }
-      </p>
+      <Hud>""</Hud>
     }
   </main>
 }

@@ -2,7 +2,7 @@ import test_tabs { BrowserTab, css, open_tab, wait }
 
 with test_tabs
 
-fn start_rolling() -> BrowserTab {
+pub fn start_rolling() -> BrowserTab {
   tab = open_tab("/")
   tab.set_frame_rate(10)
   tab.click("Drop the orange")

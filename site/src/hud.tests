@@ -1,0 +1,66 @@
+import test_tabs { BrowserTab, css, wait }
+import ./app { start_rolling }
+
+with test_tabs
+
+// The color at a distance from a section's center, in the units of art/section.stet, toward the
+// middle of a side. Sides count from 1 here, as they do on the page.
+pub fn color_in_section(tab: BrowserTab, side: Int, distance: F64) -> (Int, Int, Int) {
+  size = tab.bounding_box(css(".section")).width
+  angle = (F64(side - 1) * 45.0).to_radians()
+  (x, y) = (150.0 + distance * angle.sin(), 150.0 - distance * angle.cos())
+  color = tab.color_at(css(".section"), x * size / 300.0, y * size / 300.0)
+  (color.r, color.g, color.b)
+}
+
+const short_red = (0xc9, 0x2a, 0x2a)
+const ready_green = (0xcd, 0xec, 0xcf)
+
+test "a bare orange is warned of the first drop, and has only its peel" {
+  tab = start_rolling()
+  expect tab.texts(css(".forecast > *"))
+    == ["In 50 m", "The Cornice", "Hits with force 21", "Wear snow", "0 of 8 sides ready"]
+  expect tab.attribute(css(".section"), "aria-label")
+    == "Protection on each side: 5, 5, 5, 5, 5, 5, 5, 5"
+  for side in 1..=8 { expect color_in_section(tab, side, 146.0) == short_red }
+}
+
+test "holding readies every side, and the drop then leaves no bruise" {
+  tab = start_rolling()
+  tab.key_down("space")
+  wait(5s)
+  expect tab.is_visible("8 of 8 sides ready")
+  for side in 1..=8 { expect color_in_section(tab, side, 146.0) == ready_green }
+  wait(3s)
+  expect tab.texts(css(".forecast h2")) == ["Eagle Crag"]
+  expect tab.texts(css(".freshness")) == ["100% fresh"]
+}
+
+test "a bare orange loses what the drop has over its peel, and the hint moves on" {
+  tab = start_rolling()
+  expect tab.is_visible("Hold to hug the slope and gather snow.")
+  wait(9s)
+  expect tab.texts(css(".freshness")) == ["{100 - (21 - 5)}% fresh"]
+  expect not tab.is_visible("Hold to hug the slope and gather snow.")
+}
+
+test "the map has the trail's five hazards, and the orange moves along it" {
+  tab = start_rolling()
+  expect tab.count(css(".grounds svg")) == 5
+  tab.key_down("space")
+  wait(6500ms)
+
+  // The first cliff is 2,000 units along a trail of 19,000.
+  (map, you) = (tab.bounding_box(css(".grounds")), tab.bounding_box(css(".you")))
+  expect ((you.x + you.width / 2.0 - map.x) / map.width).is_near(2.0 / 19.0, 0.01)
+}
+
+test "the gauge and the hint fit a phone" {
+  tab = start_rolling()
+  (width, height) = each((360, 700), (740, 360))
+  tab.resize(width, height)
+  for part in [".hint", ".gauge", ".control", ".map"] {
+    box = tab.bounding_box(css(part))
+    expect box.x >= 0.0 and box.x + box.width <= F64(width) and box.y + box.height <= F64(height)
+  }
+}

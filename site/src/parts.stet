@@ -1,0 +1,48 @@
+// Small views that several screens share.
+import browser
+import icons { Icon }
+import ./art/colors { material_color, material_edge }
+import ./art/section { draw_section, extent }
+import ./rules/material { Blow, Material }
+import ./rules/orange { Orange }
+import ./rules/stretch { HazardKind }
+
+const pixels_per_unit = 3.0
+
+pub view Section(orange: Orange, blow: Blow?, label: Str) {
+  var pen: CanvasRenderingContext2D? = none
+
+  task repaint {
+    restart on @pen, orange, blow
+
+    pen_in_hand = @pen else return
+    pen_in_hand.set_transform(pixels_per_unit, 0, 0, pixels_per_unit, 0, 0)
+    draw_section(pen_in_hand, orange, blow)
+  }
+
+  <canvas
+    class="section"
+    width={(extent * pixels_per_unit).to_fixed(0)}
+    height={(extent * pixels_per_unit).to_fixed(0)}
+    role="img"
+    aria-label={label}
+    on.mount={@pen = element.get_context("2d")}
+  ></canvas>
+}
+
+pub view Swatch(material: Material) {
+  <span
+    class="swatch"
+    style.background-color={material_color(material)}
+    style.border-color={material_edge(material)}
+  ></span>
+}
+
+pub view HazardIcon(kind: HazardKind) {
+  match kind {
+    :drop => <Icon name={icons.arrow_down_to_line}/>
+    :rocks => <Icon name={icons.mountain}/>
+    :brambles => <Icon name={icons.asterisk}/>
+    :gulls => <Icon name={icons.bird}/>
+  }
+}
