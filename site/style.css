@@ -52,6 +52,21 @@ main {
   vertical-align: -0.08em;
 }
 
+.rosette {
+  display: inline-grid;
+  place-content: center;
+  width: 1.9em;
+  height: 1.9em;
+  border: 2px dashed #b9ab98;
+  border-radius: 50%;
+  color: #a59682;
+}
+
+.rosette svg { width: 1.05em; height: 1.05em }
+.rosette.won { border: 2px solid var(--ink); background: #ffd23f; color: var(--ink) }
+.rosette-easy_peeler.won { background: var(--peel) }
+.rosette-chilled.won { background: #a9dcf7 }
+
 @media (prefers-reduced-motion: no-preference) {
   @keyframes arrive {
     from { opacity: 0; translate: 0 -0.6rem }

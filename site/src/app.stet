@@ -1,4 +1,5 @@
 // The Long Way Down: roll an orange from a mountaintop to a picnic by the sea.
+import ./finish { Finish }
 import ./game
 import ./hud { Hud }
 import ./stage { Stage }
@@ -15,10 +16,12 @@ fn key_down(event: KeyEvent) {
 view Page() {
   <main on.keydown={key_down(event)} on.keyup={game.release(:key(event.key))}>
     <Stage/>
-    if game.phase == :choosing {
-      <button class="primary start" autofocus on.click={game.start()}>"Drop the orange"</button>
-    } else {
-      <Hud>""</Hud>
+    match game.phase {
+      :choosing => <button class="primary start" autofocus on.click={game.start()}>
+        "Drop the orange"
+      </button>
+      :rolling => <Hud>""</Hud>
+      :arrived => <Finish/>
     }
   </main>
 }

@@ -7,7 +7,7 @@ import ./rules/trails { Trail }
 
 const summit_eye_level = -130.0
 
-pub type Phase = choosing | rolling
+pub type Phase = choosing | rolling | arrived
 
 // Whatever is holding the button down. Several things can be at once.
 pub type Grip = key(Text) | pointer(Int)
@@ -29,12 +29,19 @@ var unspent_seconds = 0.0
 // The height that the camera looks at, which follows the ground and not every bounce.
 pub var eye_level = summit_eye_level
 
-pub fn start() {
+// Goes back to the summit, with a new orange.
+pub fn choose(chosen: Trail) {
+  @trail = chosen
   @run = Run(@route)
   @effects = Effects()
   @previous_body = @run.body
   @unspent_seconds = 0.0
   @eye_level = summit_eye_level
+  @phase = :choosing
+}
+
+pub fn start() {
+  choose(@trail)
   @phase = :rolling
 }
 
@@ -43,7 +50,7 @@ pub fn press(grip: Grip) { @grips.add(grip) }
 pub fn release(grip: Grip) { @grips.swap_remove(grip) }
 
 pub fn advance(seconds: F64) {
-  if @phase != :rolling { return }
+  if @phase == :choosing { return }
 
   @unspent_seconds += seconds
   while @unspent_seconds >= step_seconds {
@@ -53,6 +60,13 @@ pub fn advance(seconds: F64) {
   }
 
   @effects.advance(seconds)
+  follow_orange(seconds)
+  if @phase == :rolling and @run.has_arrived(@route) and @run.body.speed < 8.0 { arrive() }
+}
+
+fn arrive() { @phase = :arrived }
+
+fn follow_orange(seconds: F64) {
   body = shown_body()
   wanted_level = min(@route.level_at(body.x) - 40.0, body.y + 150.0)
   @eye_level = mix(wanted_level, @eye_level, (-7.0 * seconds).exp())

@@ -6,6 +6,7 @@ import ./art/section { draw_section, extent }
 import ./rules/material { Blow, Material }
 import ./rules/orange { Orange }
 import ./rules/stretch { HazardKind }
+import ./rules/verdict { Ribbon }
 
 const pixels_per_unit = 3.0
 
@@ -45,4 +46,19 @@ pub view HazardIcon(kind: HazardKind) {
     :brambles => <Icon name={icons.asterisk}/>
     :gulls => <Icon name={icons.bird}/>
   }
+}
+
+pub view RibbonIcon(ribbon: Ribbon, is_won: Bool) {
+  <span
+    class="rosette rosette-{ribbon.name}"
+    class.won={is_won}
+    role="img"
+    aria-label="{ribbon.title}: {if is_won { "won" } else { "not won" }}"
+  >
+    match ribbon {
+      :flawless => <Icon name={icons.sparkles}/>
+      :easy_peeler => <Icon name={icons.citrus}/>
+      :chilled => <Icon name={icons.snowflake}/>
+    }
+  </span>
 }

@@ -1,5 +1,5 @@
 import ./run { Run }
-import ./verdict { ribbons_won_by }
+import ./verdict { encounters, ribbons_won_by }
 
 // Starts with the button held, and lets go or presses again at each of these places.
 pub fn follow(route: Route, switches: [F64]) -> Run {
@@ -25,4 +25,12 @@ test "no trail can be won by holding all the way, or by never holding" {
   route = each(Trail.all).route()
   expect follow(route, []).orange.freshness() < 80
   expect follow(route, [-1.0]).orange.freshness() == 0
+}
+
+test "each hazard's share of the bruising is reported once" {
+  route = each(Trail.all).route()
+  run = follow(route, if each(true, false) { [] } else { [-1.0] })
+  report = encounters(route, run.knocks)
+  expect report.sum(encounter => encounter.bruise) == run.orange.total_bruise()
+  expect report.sum(encounter => encounter.blows) == run.knocks.size
 }

@@ -1,5 +1,8 @@
 // What the picnic makes of the orange.
 import ./orange { Orange }
+import ./route { Route }
+import ./run { Knock }
+import ./stretch { Hazard }
 
 pub const easy_peel_limit = 16
 
@@ -35,4 +38,15 @@ pub table headline(freshness: Int) -> Str {
   55..=84 => "Fine, if you cut round it"
   1..=54  => "Best for juice"
   else    => "Marmalade"
+}
+
+// How the orange came through one hazard.
+pub data Encounter { hazard: Hazard, blows: Int, bruise: Int }
+
+// Has one for each of the route's hazards, in order, even if the orange cleared it.
+pub fn encounters(route: Route, knocks: [Knock]) -> List<Encounter> {
+  route.spans.filter_map(span => span.stretch.hazard).map(hazard => {
+    suffered = knocks.filter(knock => knock.hazard == hazard)
+    Encounter { hazard, blows: suffered.size, bruise: suffered.sum(knock => knock.impact.bruise) }
+  })
 }

@@ -1,0 +1,66 @@
+.backdrop {
+  position: absolute;
+  inset: 0;
+  display: grid;
+  grid-template-columns: minmax(0, 56rem);
+  place-content: safe center;
+  padding: 0.75rem;
+  overflow-y: auto;
+}
+
+.finish {
+  display: grid;
+  grid-template-columns: minmax(0, 1fr);
+  gap: 1rem;
+  padding: clamp(0.9rem, 3vw, 1.6rem);
+  outline: none;
+  animation: arrive 0.5s ease-out;
+}
+
+ul, ol { margin: 0; padding: 0; list-style: none }
+li, p { margin: 0 }
+
+header { display: flex; flex-wrap: wrap; align-items: center; justify-content: space-between; gap: 1rem }
+h1 { margin: 0.1rem 0; font-size: clamp(1.6rem, 4vw, 2.1rem) }
+.totals { font-size: 1.1rem; font-weight: 700; color: var(--primary-text) }
+
+.ribbons { display: grid; flex: 0 1 22rem; grid-template-columns: repeat(3, 1fr); gap: 0.3rem }
+.ribbons li { display: grid; place-content: start center; justify-items: center; text-align: center; line-height: 1.2 }
+.ribbons li:not(.won) { color: var(--muted-foreground) }
+.ribbons :global(.rosette) { margin-bottom: 0.3rem; font-size: 1.5rem }
+
+.cutaway { display: grid; grid-template-columns: 2fr minmax(0, 3fr); align-items: center; gap: 1.2rem }
+.cutaway :global(canvas) { width: 100%; max-width: 21rem; justify-self: center }
+.cutaway :global(table) { background: none }
+.cutaway :global(th), .cutaway :global(td) { height: auto; padding: 0.35rem 0.5rem; background: none }
+
+.layers { display: flex; flex-wrap: wrap; gap: 0 0.8rem }
+.layers li { white-space: nowrap }
+.hurt { color: var(--bad) }
+
+.encounters { display: flex; flex-wrap: wrap; gap: 0.4rem }
+.encounters strong { display: flex; align-items: center; gap: 0.3rem; font-size: 0.9rem; white-space: nowrap }
+.encounters small { color: inherit }
+
+.encounters li {
+  flex: 1 1 9rem;
+  padding: 0.4rem 0.6rem;
+  border-radius: 0.6rem;
+  background: var(--good-tint);
+  color: var(--good);
+}
+
+.encounters .bruising { background: #fde0da; color: #a11d1d }
+
+footer { display: flex; flex-wrap: wrap; align-items: center; gap: 0.6rem }
+
+@media (max-width: 640px) {
+  .ribbons { flex-grow: 1 }
+  .cutaway { grid-template-columns: minmax(0, 1fr) }
+  .cutaway :global(canvas) { max-width: 16rem }
+}
+
+/* Where the panel has to scroll, its buttons stay in reach. */
+@media (max-width: 640px), (max-height: 700px) {
+  footer { position: sticky; bottom: -0.75rem; margin-block: -0.6rem; padding-block: 0.6rem; background: var(--paper) }
+}

@@ -1,0 +1,77 @@
+import test_tabs { BrowserTab, becomes_true, css, wait }
+import ./app { start_rolling }
+import ./hud { color_in_section }
+import ./rules/material { Material }
+import ./rules/trails { Trail, follow }
+
+with test_tabs
+
+pub fn wait_for_picnic(tab: BrowserTab) {
+  wait(50s)
+  expect becomes_true(40s, () => tab.is_visible("Roll again"))
+}
+
+table painted(material: Material?) -> (Int, Int, Int) {
+  some(:snow) => (0xf6, 0xfb, 0xff)
+  some(:mud)  => (0x5e, 0x3d, 0x29)
+  some(:clay) => (0xc0, 0x60, 0x3a)
+  some(:sand) => (0xf2, 0xd1, 0x84)
+  none        => (0xd9, 0xe4, 0xe0)
+}
+
+// Reads a side's listed layers back into a stack.
+fn listed_stack(tab: BrowserTab, side: Int) -> List<Material> {
+  tab.texts(css("tbody tr:nth-child({side}) li")).flat_map(layer => {
+    (amount, some(label)) = layer.cut_text(" mm ") else panic("a layer has no thickness")
+    material =
+      Material.all.first_where(known => known.label == label) else panic("unknown material")
+    List.filled(amount.to_int() else panic("a thickness isn't a number"), material)
+  })
+}
+
+test "the cutaway lists and draws every millimeter and bruise that the orange arrived with" {
+  set_time_limit(120s)
+  tab = start_rolling()
+  tab.key_down("space")
+  wait_for_picnic(tab)
+
+  expected = follow(Trail.goat_track.route(), []).orange
+  for index, side in expected.sides {
+    expect listed_stack(tab, index + 1) == side.stack
+    for at in 0..10 {
+      expect color_in_section(tab, index + 1, 52.0 + 5.5 * (F64(at) + 0.5))
+        == painted(side.stack.get(at))
+    }
+
+    // A bruise darkens the peel, which is otherwise at full red.
+    expect (color_in_section(tab, index + 1, 49.5).0 < 200) == (side.bruise > 0)
+  }
+
+  bruises = expected.sides.map(side => if side.bruise == 0 { "none" } else { "{side.bruise}" })
+  expect tab.texts(css("tbody td:last-child")) == bruises
+  expect tab.texts(css(".totals"))
+    == ["{100 - expected.total_bruise()}% fresh, in {expected.total_coat()} mm of coat"]
+  expect tab.texts(css(".ribbons li.won strong")) == ["Still chilled"]
+
+  // Space is still down, and letting go of it mustn't press anything.
+  tab.key_up("space")
+  expect tab.is_visible("Roll again")
+}
+
+test "an orange that's never held is bare marmalade, and the next one starts fresh" {
+  set_time_limit(120s)
+  tab = start_rolling()
+  wait_for_picnic(tab)
+  expect tab.texts(css("h1")) == ["Marmalade"]
+  expect tab.count(css("td", text: "bare peel")) == 8
+
+  // Each blow does its force less the peel's 5. There are five brambles, and four gulls.
+  recaps = tab.texts(css(".encounters small"))
+  expect recaps[..2] == ["−16, needed snow", "−28, needed snow"]
+  expect recaps[3..] == ["−{5 * 19}, needed sand", "−{4 * 22}, needed sand"]
+
+  tab.resize(360, 700)
+  expect not tab.overflows_horizontally(css(".backdrop"))
+  tab.click("Roll again")
+  expect tab.texts(css(".freshness")) == ["100% fresh"] and tab.is_visible("In 50 m")
+}
