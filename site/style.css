@@ -20,6 +20,7 @@ main {
   position: fixed;
   inset: 0;
   overflow: hidden;
+  outline: none;
 }
 
 #stage {
@@ -39,6 +40,11 @@ main {
   color: var(--ink);
   box-shadow: 0 3px 0 rgb(40 20 30 / 0.25);
 }
+
+.round { flex: none; width: 3rem; height: 3rem; padding: 0; border: none }
+.round svg { width: 1.3rem; height: 1.3rem }
+
+dialog { background: var(--paper) }
 
 .section { display: block; flex: none; height: auto; aspect-ratio: 1 }
 

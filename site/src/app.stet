@@ -1,27 +1,68 @@
 // The Long Way Down: roll an orange from a mountaintop to a picnic by the sea.
+import icons { Icon }
+import widgets/shortcuts { Command }
 import ./finish { Finish }
 import ./game
 import ./hud { Hud }
+import ./pause { Pause }
 import ./stage { Stage }
 
 const hold_keys = [" ", "ArrowDown"]
+
+type Action = pause | restart
+
+const commands = [
+  Command { id: Action.pause, label: "Pause", keys: "p" },
+  Command { id: Action.pause, label: "Pause", keys: "escape" },
+  Command { id: Action.restart, label: "Start over", keys: "r" },
+]
+
+var listener = shortcuts.Listener()
 
 fn key_down(event: KeyEvent) {
   if game.phase == :rolling and hold_keys.has(event.key) {
     event.prevent_default()
     game.press(:key(event.key))
+    return
+  }
+
+  if event.repeat { return }
+  match (@listener.press(event, commands) else return) {
+    :pause => game.pause()
+    :restart => if game.phase != :choosing { game.start() }
+  }
+}
+
+fn key_up(event: KeyEvent) {
+  // Some browsers press a focused button when Space comes up.
+  if game.is_gripped_by(:key(event.key)) { event.prevent_default() }
+  game.release(:key(event.key))
+}
+
+// A key that's let go in another window is never reported, and nobody there is watching the slope.
+task pause_when_away {
+  loop {
+    await Window.wait_for(["blur", "visibilitychange"])
+    game.pause()
   }
 }
 
 view Page() {
-  <main on.keydown={key_down(event)} on.keyup={game.release(:key(event.key))}>
+  <main tabindex="-1" on.keydown={key_down(event)} on.keyup={key_up(event)}>
     <Stage/>
     match game.phase {
       :choosing => <button class="primary start" autofocus on.click={game.start()}>
         "Drop the orange"
       </button>
-      :rolling => <Hud>""</Hud>
+      :rolling | :paused => <Hud><PauseButton/></Hud>
       :arrived => <Finish/>
     }
+    if game.phase == :paused { <Pause/> }
   </main>
+}
+
+view PauseButton() {
+  <button class="round paper" aria-label="Pause" on.click={game.pause()}>
+    <Icon name={icons.pause}/>
+  </button>
 }

@@ -30,3 +30,49 @@ test "with a key and the mouse both down, letting go of one still holds" {
   tab.pointer_up()
   expect tab.is_visible("Bouncing")
 }
+
+fn distance(tab: BrowserTab) -> List<Text> { tab.texts(css(".forecast small")) }
+
+test "a pause stops the orange, and there's a moment to get ready afterward" {
+  tab = start_rolling()
+  wait(2s)
+  way = each("p", "escape", "button")
+  if way == "button" { tab.click("Pause") } else { tab.press(way) }
+  paused_at = distance(tab)
+  wait(2s)
+  expect tab.is_visible("Carry on") and distance(tab) == paused_at
+
+  if way == "button" { tab.click("Carry on") } else { tab.press(way) }
+  tab.key_down("space")
+  wait(800ms)
+  expect tab.is_visible("Get ready…") and tab.is_visible("Rolling") and distance(tab) == paused_at
+  wait(1s)
+  expect not tab.is_visible("Get ready…") and distance(tab) != paused_at
+
+  // The Pause button may have the focus back, and Space mustn't press it.
+  tab.key_up("space")
+  expect tab.is_visible("Bouncing") and not tab.is_visible("Carry on")
+}
+
+test "leaving the tab pauses, and lets go of a key whose release would be missed" {
+  tab = start_rolling()
+  tab.key_down("down")
+  tab.hide()
+  tab.show()
+  tab.click("Carry on")
+  expect tab.is_visible("Bouncing")
+}
+
+test "starting over forgets the bruises, from the keyboard or from a pause" {
+  tab = start_rolling()
+  wait(9s)
+  expect tab.texts(css(".freshness")) == ["84% fresh"]
+  if each(true, false) {
+    tab.press("r")
+  } else {
+    tab.click("Pause")
+    tab.click("Start over")
+  }
+
+  expect tab.texts(css(".freshness")) == ["100% fresh"] and distance(tab) == ["In 50 m"]
+}

@@ -7,7 +7,7 @@ import ./rules/trails { Trail }
 
 const summit_eye_level = -130.0
 
-pub type Phase = choosing | rolling | arrived
+pub type Phase = choosing | rolling | paused | arrived
 
 // Whatever is holding the button down. Several things can be at once.
 pub type Grip = key(Text) | pointer(Int)
@@ -31,6 +31,7 @@ pub var eye_level = summit_eye_level
 
 // Goes back to the summit, with a new orange.
 pub fn choose(chosen: Trail) {
+  get_ready.stop()
   @trail = chosen
   @run = Run(@route)
   @effects = Effects()
@@ -45,12 +46,32 @@ pub fn start() {
   @phase = :rolling
 }
 
+pub fn pause() {
+  @grips = Set<Grip>()
+  if @phase == :rolling { @phase = :paused }
+}
+
+pub fn resume() {
+  if @phase != :paused { return }
+  @phase = :rolling
+  get_ready()
+}
+
+// The orange waits while this runs, so that the player can take hold again before it bounces.
+pub action get_ready() {
+  restart if running
+
+  await sleep(1s)
+}
+
+pub fn is_gripped_by(grip: Grip) -> Bool { @grips.has(grip) }
+
 pub fn press(grip: Grip) { @grips.add(grip) }
 
 pub fn release(grip: Grip) { @grips.swap_remove(grip) }
 
 pub fn advance(seconds: F64) {
-  if @phase == :choosing { return }
+  if @phase is :choosing | :paused or get_ready.running { return }
 
   @unspent_seconds += seconds
   while @unspent_seconds >= step_seconds {

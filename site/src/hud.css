@@ -83,7 +83,7 @@ footer { display: flex; align-items: end; gap: 0.6rem }
 
 @media (max-width: 700px) {
   header { flex-wrap: wrap; height: auto }
-  .freshness { margin-right: auto; height: 2.75rem }
+  .freshness { margin-right: auto }
   .map { order: 1; flex-basis: 100%; height: 3rem }
   footer { flex-direction: column; align-items: stretch }
   .gauge { justify-content: space-evenly; gap: 0.5rem; padding: 0.5rem }

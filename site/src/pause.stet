@@ -1,0 +1,20 @@
+// The dialog that shows while a run is paused.
+import widgets/dialog
+import ./game
+
+pub view Pause() {
+  <dialog.Dialog
+    aria-label="Paused"
+    on.close={game.resume()}
+    on.keydown={if event.key.lower_ascii() == "p" and not event.repeat { game.resume() }}
+  >
+    <div class="stack">
+      <h2>"Paused"</h2>
+      <div class="row">
+        <button class="primary" autofocus on.click={game.resume()}>"Carry on"</button>
+        <button on.click={game.start()}>"Start over"</button>
+        <button on.click={game.choose(game.trail)}>"Choose a trail"</button>
+      </div>
+    </div>
+  </dialog.Dialog>
+}
