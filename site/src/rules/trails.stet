@@ -4,11 +4,15 @@ import ./stretch { Ground, Stretch }
 
 pub table Trail | title: Str       | blurb: Str {
   goat_track    | "The Goat Track" | "Gentle, with a guide"
+  millstream    | "The Millstream" | "Water washes coats away"
+  north_face    | "The North Face" | "Steep, with no room to spare"
 }
 
 pub fn Trail.route(self) -> Route {
   Route(match self {
     :goat_track => goat_track()
+    :millstream => millstream()
+    :north_face => north_face()
   })
 }
 
@@ -39,5 +43,58 @@ fn goat_track() -> List<Stretch> {
       .facing("The Gulls", :gulls, 27),
     over(:boards, 2500.0, 0.08, "Nobody wants a gritty orange. Let go, and bounce it clean!"),
     over(:grass, 300.0, 0.02, "There's the picnic!"),
+  ]
+}
+
+fn millstream() -> List<Stretch> {
+  [
+    over(:snow, 1600.0, 0.30, "Watch the map and the gauge. You're mostly on your own."),
+    over(:snow, 500.0, 0.24).facing("The Icefall", :drop, 25),
+    over(:rock, 300.0, 0.22, "Water washes a rolling orange. Let go to skip across."),
+    over(:water, 330.0, 0.08, "Water washes a rolling orange. Let go to skip across."),
+    over(:snow, 600.0, 0.28),
+    over(:grass, 1500.0, 0.32).facing("The Waterfall", :drop, 29),
+    over(:mud, 1300.0, 0.14),
+    over(:grass, 200.0, 0.16),
+    over(:slabs, 600.0, 0.20),
+    over(:water, 1000.0, 0.24, "Baked mud doesn't wash off.").facing("The Rapids", :rocks, 19),
+    over(:grass, 1300.0, 0.30),
+    over(:sand, 1500.0, 0.18),
+    over(:grass, 730.0, 0.24).facing("The Hedge", :brambles, 21),
+    over(:water, 600.0, 0.06),
+    over(:mud, 1100.0, 0.14, "Gather mud, then hop the sand. Mud won't bake under it."),
+    over(:sand, 130.0, 0.16, "Gather mud, then hop the sand. Mud won't bake under it."),
+    over(:slabs, 450.0, 0.18),
+    over(:rock, 830.0, 0.30).facing("The Old Weir", :rocks, 19),
+    over(:grass, 1200.0, 0.24),
+    over(:sand, 1500.0, 0.16),
+    over(:sand, 710.0, 0.12).facing("Harbor Gulls", :gulls, 25),
+    over(:water, 600.0, 0.04, "A rinse might help."),
+    over(:boards, 1700.0, 0.08),
+    over(:grass, 300.0, 0.02),
+  ]
+}
+
+fn north_face() -> List<Stretch> {
+  [
+    over(:snow, 1300.0, 0.40, "There's a cliff by the sea, and no snow down there. Bring some."),
+    over(:snow, 1100.0, 0.38).facing("The Serac", :drop, 25),
+    over(:rock, 450.0, 0.30).facing("The Long Drop", :drop, 37),
+    over(:grass, 1200.0, 0.40),
+    over(:mud, 1200.0, 0.18),
+    over(:slabs, 400.0, 0.24),
+    over(:rock, 1000.0, 0.42).facing("The Teeth", :rocks, 20),
+    over(:grass, 1300.0, 0.34),
+    over(:sand, 1300.0, 0.24),
+    over(:grass, 730.0, 0.30).facing("The Gorse", :brambles, 21),
+    over(:water, 450.0, 0.06),
+    over(:grass, 900.0, 0.32),
+    over(:mud, 1700.0, 0.16, "Wet mud cushions too, though not as well as snow."),
+    over(:rock, 250.0, 0.24),
+    over(:grass, 1500.0, 0.28).facing("The Sea Cliff", :drop, 21),
+    over(:sand, 1600.0, 0.18),
+    over(:sand, 950.0, 0.14).facing("The Colony", :gulls, 29),
+    over(:boards, 2400.0, 0.08),
+    over(:grass, 300.0, 0.02),
   ]
 }

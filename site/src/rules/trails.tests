@@ -14,6 +14,8 @@ pub fn follow(route: Route, switches: [F64]) -> Run {
 // Where to let go and press again, to win every ribbon.
 pub table winning_switches(trail: Trail) -> List<F64> {
   :goat_track => [4500.0, 6400.0, 9950.0, 11850.0, 16200.0]
+  :millstream => [2300.0, 2380.0, 3700.0, 4800.0, 7950.0, 9100.0, 11600.0, 11750.0, 13190.0, 13200.0, 14950.0, 16150.0, 17900.0]
+  :north_face => [3100.0, 4200.0, 6650.0, 8000.0, 10600.0, 11350.0, 13600.0, 14950.0, 17200.0]
 }
 
 test "every trail can be run for all three ribbons" {
