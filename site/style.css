@@ -17,6 +17,9 @@
 }
 
 main {
+  --background: var(--paper);
+  --card: var(--paper);
+  --popover: var(--paper);
   position: fixed;
   inset: 0;
   overflow: hidden;
@@ -45,6 +48,9 @@ main {
 .round svg { width: 1.3rem; height: 1.3rem }
 
 dialog { background: var(--paper) }
+
+/* Tables sit straight on the paper, in close rows. */
+main :is(th, td) { height: auto; padding: 0.35rem 0.4rem }
 
 .section { display: block; flex: none; height: auto; aspect-ratio: 1 }
 
@@ -78,5 +84,3 @@ dialog { background: var(--paper) }
     from { opacity: 0; translate: 0 -0.6rem }
   }
 }
-
-.start { position: absolute; left: 2rem; bottom: 2rem }

@@ -6,6 +6,7 @@ import ./game
 import ./hud { Hud }
 import ./pause { Pause }
 import ./stage { Stage }
+import ./title { Title }
 
 const hold_keys = [" ", "ArrowDown"]
 
@@ -48,12 +49,10 @@ task pause_when_away {
 }
 
 view Page() {
-  <main tabindex="-1" on.keydown={key_down(event)} on.keyup={key_up(event)}>
+  <main class="light" tabindex="-1" on.keydown={key_down(event)} on.keyup={key_up(event)}>
     <Stage/>
     match game.phase {
-      :choosing => <button class="primary start" autofocus on.click={game.start()}>
-        "Drop the orange"
-      </button>
+      :choosing => <Title/>
       :rolling | :paused => <Hud><PauseButton/></Hud>
       :arrived => <Finish/>
     }

@@ -21,7 +21,7 @@ ul, ol { margin: 0; padding: 0; list-style: none }
 li, p { margin: 0 }
 
 header { display: flex; flex-wrap: wrap; align-items: center; justify-content: space-between; gap: 1rem }
-h1 { margin: 0.1rem 0; font-size: clamp(1.6rem, 4vw, 2.1rem) }
+h1 { margin: 0.1rem 0; font-size: clamp(1.5rem, 3vw, 2.1rem) }
 .totals { font-size: 1.1rem; font-weight: 700; color: var(--primary-text) }
 
 .ribbons { display: grid; flex: 0 1 22rem; grid-template-columns: repeat(3, 1fr); gap: 0.3rem }
@@ -31,8 +31,6 @@ h1 { margin: 0.1rem 0; font-size: clamp(1.6rem, 4vw, 2.1rem) }
 
 .cutaway { display: grid; grid-template-columns: 2fr minmax(0, 3fr); align-items: center; gap: 1.2rem }
 .cutaway :global(canvas) { width: 100%; max-width: 21rem; justify-self: center }
-.cutaway :global(table) { background: none }
-.cutaway :global(th), .cutaway :global(td) { height: auto; padding: 0.35rem 0.5rem; background: none }
 
 .layers { display: flex; flex-wrap: wrap; gap: 0 0.8rem }
 .layers li { white-space: nowrap }
@@ -43,7 +41,7 @@ h1 { margin: 0.1rem 0; font-size: clamp(1.6rem, 4vw, 2.1rem) }
 .encounters small { color: inherit }
 
 .encounters li {
-  flex: 1 1 9rem;
+  flex: 1 1 auto;
   padding: 0.4rem 0.6rem;
   border-radius: 0.6rem;
   background: var(--good-tint);

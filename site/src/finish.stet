@@ -55,30 +55,29 @@ view Award(ribbon: Ribbon, is_won: Bool) {
   </li>
 }
 
-data SideRow { side: Int, bruise: Int }
+data SideRow { index: Int }
 SideRow is fields.Fields
 
 view SideTable(orange: Orange) {
-  live rows = List.filled_by(orange.sides.size, index => {
-    SideRow { side: index + 1, bruise: orange.sides[index].bruise }
-  })
+  live rows = List.filled_by(orange.sides.size, index => SideRow { index })
 
   live columns = [
-    data_table.column("side", "Side", sortable: false),
+    data_table.column("side", "Side", sortable: false, has_data: false),
     data_table.column("layers", "Layers, from the peel out", sortable: false, has_data: false),
-    data_table.column("bruise", "Bruise", sortable: false, numeric: true),
+    data_table.column("bruise", "Bruise", sortable: false, numeric: true, has_data: false),
   ]
-  live table = data_table.table(@rows, row => "{row.side}", @columns)
+  live table = data_table.table(@rows, row => "{row.index}", @columns)
 
   <data_table.Table table={@table} label="Layers and bruises on each side" cards={false}>
     view cell(row, field) {
+      side = orange.sides[row.index]
       match field {
-        "side" => <strong>"{row.side}"</strong>
-        "layers" => <Layers side={orange.sides[row.side - 1]}/>
-        else => if row.bruise == 0 {
+        "side" => <strong>"{row.index + 1}"</strong>
+        "layers" => <Layers side={side}/>
+        else => if side.bruise == 0 {
           <span class="muted">"none"</span>
         } else {
-          <b class="hurt">"{row.bruise}"</b>
+          <b class="hurt">"{side.bruise}"</b>
         }
       }
     }
@@ -104,7 +103,7 @@ view Recap(encounter: Encounter) {
     <strong><HazardIcon kind={hazard.kind}/>{hazard.name}</strong>
     <small>
       if encounter.bruise > 0 {
-        "−{encounter.bruise}, needed {hazard.kind.blow.best_coat.label}"
+        "−{encounter.bruise}, needed more {hazard.kind.blow.best_coat.label}"
       } else if encounter.blows == 0 {
         "Cleared"
       } else {

@@ -67,8 +67,8 @@ test "an orange that's never held is bare marmalade, and the next one starts fre
 
   // Each blow does its force less the peel's 5. There are five brambles, and four gulls.
   recaps = tab.texts(css(".encounters small"))
-  expect recaps[..2] == ["−16, needed snow", "−28, needed snow"]
-  expect recaps[3..] == ["−{5 * 19}, needed sand", "−{4 * 22}, needed sand"]
+  expect recaps[..2] == ["−16, needed more snow", "−28, needed more snow"]
+  expect recaps[3..] == ["−{5 * 19}, needed more sand", "−{4 * 22}, needed more sand"]
 
   tab.resize(360, 700)
   expect not tab.overflows_horizontally(css(".backdrop"))

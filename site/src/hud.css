@@ -96,6 +96,8 @@ footer { display: flex; align-items: end; gap: 0.6rem }
   .hud { gap: 0.3rem; padding: 0.4rem }
   .hint { padding: 0.25rem 0.8rem; font-size: 0.95rem }
   .gauge { padding: 0.25rem 0.5rem; font-size: 0.8rem; line-height: 1.2 }
+  .control { width: auto; margin-left: auto; padding: 0.25rem 0.7rem; line-height: 1.15 }
+  .control strong { font-size: 0.95rem }
   .forecast { gap: 0; width: 9rem }
   .forecast h2 { font-size: 0.95rem }
   .forecast .readiness { margin-top: 0.15rem; padding: 0.15rem }

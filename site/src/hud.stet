@@ -9,7 +9,12 @@ import ./rules/verdict { easy_peel_limit }
 live orange = game.run.orange
 live coming = forecast(game.run, game.route)
 live blow = @coming?.hazard.blow()
-live hint: Text = if game.get_ready.running { "Get ready…" } else { game.route.span_at(game.run.body.x).stretch.hint }
+
+live hint: Text = if game.get_ready.running {
+  "Get ready…"
+} else {
+  game.route.span_at(game.run.body.x).stretch.hint
+}
 
 fn percent_along(x: F64) -> F64 { (game.route.progress_at(x) * 100.0).round_to(1) }
 

@@ -1,0 +1,65 @@
+// How to play. Its figures come from the rules, so they can't fall out of date.
+import extra/data_table
+import fields
+import widgets/dialog
+import ./parts { Swatch }
+import ./rules/material { BlowKind, Material, shielding }
+import ./rules/side { capacity, peel_protection }
+
+pub view Guide(on.close) {
+  <dialog.Dialog aria-label="How to play" class="guide" on.close={on.close()}>
+    <div class="stack">
+      <h2 tabindex="-1" autofocus>"How to play"</h2>
+      <p>
+        "Hold " <kbd>"Space"</kbd> ", or press anywhere, to roll. Whichever of the orange's eight "
+        "sides is on the ground gathers what lies there, up to {capacity} mm. Let go, and each "
+        "bounce chips the outer layer off the side that lands."
+      </p>
+      <p>
+        "A blow bruises a side by however much its force beats that side's protection. The peel "
+        "gives {peel_protection}, and each millimeter of coat adds this much:"
+      </p>
+      <ShieldingTable/>
+      <ul>
+        <li>"A gull's beak counts as a thorn."</li>
+        <li>"Snow melts below the snow line, unless something covers it."</li>
+        <li>"Wet mud bakes if it's on the outside as you roll over hot slabs."</li>
+        <li>"Rolling through water washes off anything but baked mud."</li>
+      </ul>
+      <p>"The picnic has a ribbon each for arriving unbruised, nearly clean, and with snow left."</p>
+      <footer class="row">
+        <small><kbd>"P"</kbd> " pauses, " <kbd>"R"</kbd> " starts over."</small>
+        <button class="primary end" on.click={on.close()}>"Got it"</button>
+      </footer>
+    </div>
+  </dialog.Dialog>
+}
+
+data MaterialRow { material: Material }
+MaterialRow is fields.Fields
+
+table heading(kind: BlowKind) -> Str {
+  :thud  => "Drops"
+  :jab   => "Rocks"
+  :prick => "Thorns"
+}
+
+view ShieldingTable() {
+  live rows = Material.all.map(material => MaterialRow { material })
+  live columns = [data_table.column("material", "Coat", sortable: false)][..]
+    + BlowKind.all.map(kind => {
+      data_table.column(kind.name, heading(kind), sortable: false, numeric: true, has_data: false)
+    })
+  live table = data_table.table(@rows, row => row.material.name, @columns)
+
+  <data_table.Table table={@table} label="Protection for each millimeter" cards={false}>
+    view cell(row, field) {
+      if BlowKind.from_name(field) is some(kind) {
+        <span class="figure" class.best={kind.best_coat == row.material}>"{shielding(row.material, kind)}"</span>
+      } else {
+        <Swatch material={row.material}/>
+        {row.material.label}
+      }
+    }
+  </data_table.Table>
+}

@@ -1,0 +1,37 @@
+import test_tabs { css, open_tab, wait }
+
+with test_tabs
+
+test "the chosen trail is the one that's run, and is still chosen on the way back" {
+  (trail, first_hazard) = each(("The Millstream", "The Icefall"), ("The North Face", "The Serac"))
+  tab = open_tab("/")
+  expect tab.is_checked("The Goat Track")
+  tab.click(trail)
+  tab.click("Drop the orange")
+  expect tab.texts(css(".forecast h2")) == [first_hazard]
+  tab.click("Pause")
+  tab.click("Choose a trail")
+  expect tab.is_checked(trail) and not tab.is_checked("The Goat Track")
+}
+
+test "nothing starts until the orange is dropped, which Space does too" {
+  tab = open_tab("/")
+  tab.set_frame_rate(10)
+  tab.press("r")
+  tab.press("p")
+  wait(3s)
+  tab.press("space")
+  expect tab.is_visible("In 50 m")
+}
+
+test "the guide gives each coat's protection against each hazard" {
+  tab = open_tab("/")
+  tab.click("How to play")
+  expect tab.texts(css("th")) == ["Coat", "Drops", "Rocks", "Thorns"]
+  expect tab.texts(css("td")).chunks(4).map(row => row.join(" "))
+    == ["snow 4 1 1", "wet mud 2 1 1", "baked mud 1 4 2", "sand 1 1 4"]
+  tab.resize(360, 700)
+  expect tab.bounding_box(css("table")).width <= tab.bounding_box(css("dialog h2")).width
+  tab.click("Got it")
+  expect tab.count(css("dialog")) == 0
+}
