@@ -51,6 +51,7 @@ h1 { margin: 0.1rem 0; font-size: clamp(1.5rem, 3vw, 2.1rem) }
 .encounters .bruising { background: #fde0da; color: #a11d1d }
 
 footer { display: flex; flex-wrap: wrap; align-items: center; gap: 0.6rem }
+.new-best { margin-left: auto; font-weight: 700; color: var(--good) }
 
 @media (max-width: 640px) {
   .ribbons { flex-grow: 1 }

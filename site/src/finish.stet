@@ -42,6 +42,7 @@ pub view Finish() {
           "Roll again"
         </button>
         <button on.click={game.choose(game.trail)}>"Choose a trail"</button>
+        if game.is_new_best { <p class="new-best">"Your best on this trail"</p> }
       </footer>
     </section>
   </div>

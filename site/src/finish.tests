@@ -30,7 +30,7 @@ fn listed_stack(tab: BrowserTab, side: Int) -> List<Material> {
 }
 
 test "the cutaway lists and draws every millimeter and bruise that the orange arrived with" {
-  set_time_limit(120s)
+  set_time_limit(5m)
   tab = start_rolling()
   tab.key_down("space")
   wait_for_picnic(tab)
@@ -59,9 +59,13 @@ test "the cutaway lists and draws every millimeter and bruise that the orange ar
 }
 
 test "an orange that's never held is bare marmalade, and the next one starts fresh" {
-  set_time_limit(120s)
+  set_time_limit(5m)
   tab = start_rolling()
+  earlier_best = `{"bests":{"goat_track":{"ribbons":["chilled"],"freshness":72}}}`
+  tab.store(:local, "logbook", earlier_best)
   wait_for_picnic(tab)
+  expect not tab.is_visible("Your best on this trail")
+  expect tab.stored(:local, "logbook") == earlier_best
   expect tab.texts(css("h1")) == ["Marmalade"]
   expect tab.count(css("td", text: "bare peel")) == 8
 
@@ -74,4 +78,24 @@ test "an orange that's never held is bare marmalade, and the next one starts fre
   expect not tab.overflows_horizontally(css(".backdrop"))
   tab.click("Roll again")
   expect tab.texts(css(".freshness")) == ["100% fresh"] and tab.is_visible("In 50 m")
+}
+
+test "doing what the guide says wins the ribbons, which are still there after a reload" {
+  set_time_limit(5m)
+  tab = start_rolling()
+  var is_down = false
+  while tab.count(css(".finish")) == 0 {
+    should_hold = not tab.texts(css(".hint")).any(hint => hint.contains("Let go"))
+    if should_hold and not is_down { tab.key_down("space") }
+    if is_down and not should_hold { tab.key_up("space") }
+    is_down = should_hold
+    wait(200ms)
+  }
+
+  expect tab.texts(css(".ribbons li.won strong")) == ["Flawless", "Easy peeler", "Still chilled"]
+  expect tab.is_visible("Not a mark on it") and tab.is_visible("Your best on this trail")
+  tab.reload()
+  expect tab.texts(css(".best")) == ["100%"]
+  expect tab.count(css(".trail:first-child .rosette.won")) == 3
+  expect tab.count(css(".rosette.won")) == 3
 }

@@ -1,7 +1,9 @@
 // The game in progress, and the clock that drives it.
+import storage
 import ./art/effects { Effects }
 import ./art/paint { mix }
 import ./rules/body { Body, step_seconds }
+import ./rules/logbook { Logbook, Result }
 import ./rules/run { Run }
 import ./rules/trails { Trail }
 
@@ -17,6 +19,10 @@ pub var trail = Trail.goat_track
 pub live route = @trail.route()
 pub var run = Run(Trail.goat_track.route())
 pub var effects = Effects()
+
+live saved = storage.slot("logbook", Logbook {})
+pub live logbook = @saved.value
+pub var is_new_best = false
 
 var grips = Set<Grip>()
 pub live is_held = not @grips.is_empty()
@@ -76,16 +82,27 @@ pub fn advance(seconds: F64) {
   @unspent_seconds += seconds
   while @unspent_seconds >= step_seconds {
     @unspent_seconds -= step_seconds
-    @previous_body = @run.body
-    for event in @run.step(@route, @is_held) { @effects.show(event, @run) }
+    step()
   }
 
   @effects.advance(seconds)
   follow_orange(seconds)
-  if @phase == :rolling and @run.has_arrived(@route) and @run.body.speed < 8.0 { arrive() }
+  if @phase == :rolling and @run.has_arrived(@route) and @run.body.speed < 8.0 { @phase = :arrived }
 }
 
-fn arrive() { @phase = :arrived }
+fn step() {
+  had_arrived = @run.has_arrived(@route)
+  @previous_body = @run.body
+  for event in @run.step(@route, @is_held) { @effects.show(event, @run) }
+
+  // This is saved on the line, in case the player starts over before the orange has stopped.
+  if not had_arrived and @run.has_arrived(@route) { save_result() }
+}
+
+fn save_result() {
+  (finished, outcome) = (@trail, Result.of(@run.orange))
+  @is_new_best = @saved.change(book => book.enter(finished, outcome))
+}
 
 fn follow_orange(seconds: F64) {
   body = shown_body()

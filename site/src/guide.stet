@@ -1,6 +1,6 @@
 // How to play. Its figures come from the rules, so they can't fall out of date.
-import extra/data_table
 import fields
+import extra/data_table
 import widgets/dialog
 import ./parts { Swatch }
 import ./rules/material { BlowKind, Material, shielding }
@@ -26,7 +26,9 @@ pub view Guide(on.close) {
         <li>"Wet mud bakes if it's on the outside as you roll over hot slabs."</li>
         <li>"Rolling through water washes off anything but baked mud."</li>
       </ul>
-      <p>"The picnic has a ribbon each for arriving unbruised, nearly clean, and with snow left."</p>
+      <p>
+        "The picnic has a ribbon each for arriving unbruised, nearly clean, and with snow left."
+      </p>
       <footer class="row">
         <small><kbd>"P"</kbd> " pauses, " <kbd>"R"</kbd> " starts over."</small>
         <button class="primary end" on.click={on.close()}>"Got it"</button>
@@ -50,12 +52,15 @@ view ShieldingTable() {
     + BlowKind.all.map(kind => {
       data_table.column(kind.name, heading(kind), sortable: false, numeric: true, has_data: false)
     })
+
   live table = data_table.table(@rows, row => row.material.name, @columns)
 
   <data_table.Table table={@table} label="Protection for each millimeter" cards={false}>
     view cell(row, field) {
       if BlowKind.from_name(field) is some(kind) {
-        <span class="figure" class.best={kind.best_coat == row.material}>"{shielding(row.material, kind)}"</span>
+        <span class="figure" class.best={kind.best_coat == row.material}>
+          "{shielding(row.material, kind)}"
+        </span>
       } else {
         <Swatch material={row.material}/>
         {row.material.label}

@@ -44,6 +44,8 @@ dl div:first-child dt { border-bottom-width: 2px; background: var(--peel) }
 .trail:has(:checked) { border-color: var(--primary); background: #ffefd6 }
 .trail input { flex: none; margin: 0 }
 .name { display: grid; flex: 1; line-height: 1.25 }
+.best { font-size: 0.9rem; font-weight: 700 }
+.rosettes { display: flex; gap: 0.15rem; font-size: 0.85rem }
 
 footer { display: flex; flex-wrap: wrap; gap: 0.5rem }
 footer button { height: 3rem; font-size: 1rem }

@@ -2,7 +2,9 @@
 import icons { Icon }
 import ./game
 import ./guide { Guide }
+import ./parts { RibbonIcon }
 import ./rules/trails { Trail }
+import ./rules/verdict { Ribbon }
 
 pub view Title() {
   var shows_guide = false
@@ -28,6 +30,8 @@ pub view Title() {
 }
 
 view TrailChoice(trail: Trail) {
+  best = game.logbook.best_on(trail)
+
   <label class="trail">
     <input
       type="radio"
@@ -37,5 +41,13 @@ view TrailChoice(trail: Trail) {
       on.change={game.choose(trail)}
     />
     <span class="name"><strong>{trail.title}</strong><small>{trail.blurb}</small></span>
+    if best is some(run) {
+      <span class="best" title="Freshness on your best run">"{run.freshness}%"</span>
+    }
+    <span class="rosettes">
+      for ribbon in Ribbon.all {
+        <RibbonIcon ribbon={ribbon} is_won={best?.ribbons.has(ribbon) else false}/>
+      }
+    </span>
   </label>
 }

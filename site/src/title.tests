@@ -35,3 +35,15 @@ test "the guide gives each coat's protection against each hazard" {
   tab.click("Got it")
   expect tab.count(css("dialog")) == 0
 }
+
+test "each trail shows its own best, and a damaged logbook counts as an empty one" {
+  tab = open_tab("/")
+  tab.store(:local, "logbook", `{"bests":{"millstream":{"ribbons":["chilled"],"freshness":72}}}`)
+  tab.reload()
+  expect tab.texts(css(".trail:nth-child(2) .best")) == ["72%"]
+  expect tab.attribute(css(".rosette.won"), "aria-label") == "Still chilled: won"
+
+  tab.store(:local, "logbook", `{"bests":{"millstream":{"ribbons":[],"freshness":720}}}`)
+  tab.reload()
+  expect tab.count(css(".best")) == 0 and tab.is_visible("Drop the orange")
+}

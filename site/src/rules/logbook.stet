@@ -1,0 +1,39 @@
+// The best run on each trail.
+import json { Json }
+import ./orange { Orange }
+import ./trails { Trail }
+import ./verdict { Ribbon, ribbons_won_by }
+
+pub type Percent = Int where 0 <= it <= 100
+
+pub data Result { ribbons: List<Ribbon>, freshness: Percent }
+pub Result is Json
+
+pub fn Result.of(orange: Orange) -> Result {
+  Result { ribbons: ribbons_won_by(orange), freshness: orange.freshness() }
+}
+
+// Ribbons count first, and freshness settles a tie.
+fn Result.beats(self, other: Result) -> Bool {
+  (@ribbons.size, @freshness) > (other.ribbons.size, other.freshness)
+}
+
+// The keys are the trails' names in the code.
+pub data Logbook { bests: Map<Text, Result> = Map() }
+pub Logbook is Json
+
+pub fn Logbook.best_on(self, trail: Trail) -> Result? { @bests.get(trail.name) }
+
+// Returns true if this is a new best.
+pub fn Logbook.enter(edit self, trail: Trail, run: Result) -> Bool {
+  claim if result { @bests.get(trail.name) == run } else { identical(self, old self) }
+
+  // No run takes a ribbon off any trail's count.
+  claim every name, before in old @bests {
+    @bests.get(name) is some(after) and after.ribbons.size >= before.ribbons.size
+  }
+
+  if @best_on(trail) is some(best) and not run.beats(best) { return false }
+  @bests[trail.name] = run
+  true
+}
