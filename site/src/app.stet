@@ -5,17 +5,19 @@ import ./finish { Finish }
 import ./game
 import ./hud { Hud }
 import ./pause { Pause }
+import ./sound
 import ./stage { Stage }
 import ./title { Title }
 
 const hold_keys = [" ", "ArrowDown"]
 
-type Action = pause | restart
+type Action = pause | restart | mute
 
 const commands = [
   Command { id: Action.pause, label: "Pause", keys: "p" },
   Command { id: Action.pause, label: "Pause", keys: "escape" },
   Command { id: Action.restart, label: "Start over", keys: "r" },
+  Command { id: Action.mute, label: "Mute", keys: "m" },
 ]
 
 var listener = shortcuts.Listener()
@@ -30,6 +32,7 @@ fn key_down(event: KeyEvent) {
   if event.repeat { return }
   match (@listener.press(event, commands) else return) {
     :pause => game.pause()
+    :mute => sound.toggle()
     :restart => if game.phase != :choosing { game.start() }
   }
 }
@@ -53,14 +56,22 @@ view Page() {
     <Stage/>
     match game.phase {
       :choosing => <Title/>
-      :rolling | :paused => <Hud><PauseButton/></Hud>
+      :rolling | :paused => <Hud><Buttons/></Hud>
       :arrived => <Finish/>
     }
     if game.phase == :paused { <Pause/> }
   </main>
 }
 
-view PauseButton() {
+view Buttons() {
+  <button
+    class="round paper"
+    aria-label="Mute"
+    aria-pressed={sound.is_muted}
+    on.click={sound.toggle()}
+  >
+    <Icon name={if sound.is_muted { icons.volume_x } else { icons.volume_2 }}/>
+  </button>
   <button class="round paper" aria-label="Pause" on.click={game.pause()}>
     <Icon name={icons.pause}/>
   </button>

@@ -76,3 +76,12 @@ test "starting over forgets the bruises, from the keyboard or from a pause" {
 
   expect tab.texts(css(".freshness")) == ["100% fresh"] and distance(tab) == ["In 50 m"]
 }
+
+test "the sound can be turned off by its button or its key, and stays off" {
+  tab = start_rolling()
+  expect tab.attribute(css("[aria-label=Mute]"), "aria-pressed") == "false"
+  if each(true, false) { tab.click("Mute") } else { tab.press("m") }
+  tab.reload()
+  tab.click("Drop the orange")
+  expect tab.attribute(css("[aria-label=Mute]"), "aria-pressed") == "true"
+}

@@ -6,6 +6,7 @@ import ./rules/body { Body, step_seconds }
 import ./rules/logbook { Logbook, Result }
 import ./rules/run { Run }
 import ./rules/trails { Trail }
+import ./sound
 
 const summit_eye_level = -130.0
 
@@ -48,6 +49,7 @@ pub fn choose(chosen: Trail) {
 }
 
 pub fn start() {
+  sound.wake()
   choose(@trail)
   @phase = :rolling
 }
@@ -93,15 +95,19 @@ pub fn advance(seconds: F64) {
 fn step() {
   had_arrived = @run.has_arrived(@route)
   @previous_body = @run.body
-  for event in @run.step(@route, @is_held) { @effects.show(event, @run) }
+  for event in @run.step(@route, @is_held) {
+    @effects.show(event, @run)
+    sound.play_event(event, @run.orange.sides[event.side].depth())
+  }
 
-  // This is saved on the line, in case the player starts over before the orange has stopped.
-  if not had_arrived and @run.has_arrived(@route) { save_result() }
+  // The result is saved on the line, in case the player starts over before the orange has stopped.
+  if not had_arrived and @run.has_arrived(@route) { cross_the_line() }
 }
 
-fn save_result() {
+fn cross_the_line() {
   (finished, outcome) = (@trail, Result.of(@run.orange))
   @is_new_best = @saved.change(book => book.enter(finished, outcome))
+  sound.play_fanfare(outcome.ribbons.size)
 }
 
 fn follow_orange(seconds: F64) {
