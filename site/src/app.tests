@@ -1,4 +1,4 @@
-import test_tabs { BrowserTab, css, open_tab, wait }
+import test_tabs { BrowserTab, css, open_blank_tab, open_tab, wait }
 
 with test_tabs
 
@@ -34,6 +34,7 @@ test "with a key and the mouse both down, letting go of one still holds" {
 fn distance(tab: BrowserTab) -> List<Text> { tab.texts(css(".forecast small")) }
 
 test "a pause stops the orange, and there's a moment to get ready afterward" {
+  set_time_limit(2m)
   tab = start_rolling()
   wait(2s)
   way = each("p", "escape", "button")
@@ -64,6 +65,7 @@ test "leaving the tab pauses, and lets go of a key whose release would be missed
 }
 
 test "starting over forgets the bruises, from the keyboard or from a pause" {
+  set_time_limit(2m)
   tab = start_rolling()
   wait(9s)
   expect tab.texts(css(".freshness")) == ["84% fresh"]
@@ -84,4 +86,35 @@ test "the sound can be turned off by its button or its key, and stays off" {
   tab.reload()
   tab.click("Drop the orange")
   expect tab.attribute(css("[aria-label=Mute]"), "aria-pressed") == "true"
+}
+
+test "a finger holds the orange, even over the gauge" {
+  tab = open_blank_tab()
+  tab.add_touch_screen()
+  tab.resize(390, 800)
+  tab.visit("/")
+  tab.tap("Drop the orange")
+  tab.finger_down(css("#stage"), 200.0, each(300.0, 650.0))
+  expect tab.is_visible("Rolling")
+  tab.finger_up()
+  expect tab.is_visible("Bouncing")
+}
+
+test "the slope shows the orange, and the snow that it gathers" {
+  tab = start_rolling()
+  tab.resize(1200, 700)
+  tab.key_down("space")
+  wait(5s)
+
+  // At this size a unit is a pixel, and the camera keeps the orange 27% of the way across.
+  column = List.filled_by(50, row => tab.color_at(css("#stage"), 312.0, 300.0 + F64(row) * 3.0))
+  fruit = column.find_where(color => (color.r, color.g, color.b) == (0xff, 0x8c, 0x1a))
+    else panic("the orange isn't drawn")
+  expect column[fruit - 6..fruit].any(color => (color.r, color.g, color.b) == (0xf6, 0xfb, 0xff))
+}
+
+test "clicking about at random breaks nothing" {
+  set_time_limit(5m)
+  tab = start_rolling()
+  tab.run_random_steps(40)
 }

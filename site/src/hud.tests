@@ -36,6 +36,40 @@ test "holding readies every side, and the drop then leaves no bruise" {
   expect tab.texts(css(".freshness")) == ["100% fresh"]
 }
 
+// What a millimeter of each color stops of a thorn, as the guide gives it.
+table worth_against_thorns(color: (Int, Int, Int)) -> Int {
+  (0xf6, 0xfb, 0xff) => 1
+  (0xc0, 0x60, 0x3a) => 2
+  (0xf2, 0xd1, 0x84) => 4
+  else               => 0
+}
+
+test "with an uneven coat, the gauge's figures and colors follow from the layers that it draws" {
+  set_time_limit(5m)
+  tab = start_rolling()
+  tab.key_down("space")
+  wait(38s)
+  tab.press("p")
+  expect tab.is_visible("The Brambles") and tab.is_visible("Hits with force 24")
+
+  var figures = List<Int>()
+  for side in 1..=8 {
+    var protection = 5
+    for at in 0..10 {
+      protection += worth_against_thorns(color_in_section(tab, side, 54.75 + 5.5 * F64(at)))
+    }
+
+    figures.push(protection)
+    expect color_in_section(tab, side, 146.0)
+      == (if protection >= 24 { ready_green } else { short_red })
+  }
+
+  ready = figures.count(figure => figure >= 24)
+  expect 0 < ready < 8 and tab.is_visible("{ready} of 8 sides ready")
+  expect tab.attribute(css(".section"), "aria-label")
+    == "Protection on each side: {figures.map(figure => "{figure}").join(", ")}"
+}
+
 test "a bare orange loses what the drop has over its peel, and the hint moves on" {
   tab = start_rolling()
   expect tab.is_visible("Hold to hug the slope and gather snow.")
