@@ -30,7 +30,9 @@ pub view Guide(on.close) {
         "The picnic has a ribbon each for arriving unbruised, nearly clean, and with snow left."
       </p>
       <footer class="row">
-        <small><kbd>"P"</kbd> " pauses, " <kbd>"R"</kbd> " starts over, " <kbd>"M"</kbd> " mutes."</small>
+        <small>
+          <kbd>"P"</kbd> " pauses, " <kbd>"R"</kbd> " starts over, " <kbd>"M"</kbd> " mutes."
+        </small>
         <button class="primary end" on.click={on.close()}>"Got it"</button>
       </footer>
     </div>
