@@ -6,10 +6,7 @@ import ./rules/trails { Trail, follow }
 
 with test_tabs
 
-pub fn wait_for_picnic(tab: BrowserTab) {
-  wait(50s)
-  expect becomes_true(40s, () => tab.is_visible("Roll again"))
-}
+fn wait_for_picnic(tab: BrowserTab) { expect becomes_true(40s, () => tab.is_visible("Roll again")) }
 
 table painted(material: Material?) -> (Int, Int, Int) {
   some(:snow) => (0xf6, 0xfb, 0xff)
@@ -33,9 +30,14 @@ test "the cutaway lists and draws every millimeter and bruise that the orange ar
   set_time_limit(5m)
   tab = start_rolling()
   tab.key_down("space")
+  expected = follow(Trail.goat_track.route(), []).orange
+
+  // After the gulls, nothing more happens to an orange that's held.
+  wait(55s)
+  expect tab.is_visible("{expected.total_coat()} mm of coat")
+  expect tab.is_visible("{expected.total_of(:snow)} mm of snow left")
   wait_for_picnic(tab)
 
-  expected = follow(Trail.goat_track.route(), []).orange
   for index, side in expected.sides {
     expect listed_stack(tab, index + 1) == side.stack
     for at in 0..10 {
@@ -63,6 +65,7 @@ test "an orange that's never held is bare marmalade, and the next one starts fre
   tab = start_rolling()
   earlier_best = `{"bests":{"goat_track":{"ribbons":["chilled"],"freshness":72}}}`
   tab.store(:local, "logbook", earlier_best)
+  wait(55s)
   wait_for_picnic(tab)
   expect not tab.is_visible("Your best on this trail")
   expect tab.stored(:local, "logbook") == earlier_best

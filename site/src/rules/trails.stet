@@ -50,10 +50,10 @@ fn millstream() -> List<Stretch> {
   [
     over(:snow, 1600.0, 0.30, "Watch the map and the gauge. You're mostly on your own."),
     over(:snow, 500.0, 0.24).facing("The Icefall", :drop, 25),
-    over(:rock, 300.0, 0.22, "Water washes a rolling orange. Let go to skip across."),
-    over(:water, 330.0, 0.08, "Water washes a rolling orange. Let go to skip across."),
+    over(:rock, 300.0, 0.22, "Water washes every side that rolls in it. You can skip across."),
+    over(:water, 330.0, 0.08, "Water washes every side that rolls in it. You can skip across."),
     over(:snow, 600.0, 0.28),
-    over(:grass, 1500.0, 0.32).facing("The Waterfall", :drop, 29),
+    over(:grass, 1500.0, 0.32).facing("The Overhang", :drop, 29),
     over(:mud, 1300.0, 0.14),
     over(:grass, 200.0, 0.16),
     over(:slabs, 600.0, 0.20),
