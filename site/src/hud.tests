@@ -1,4 +1,4 @@
-import test_tabs { BrowserTab, css, wait }
+import test_tabs { BrowserTab, becomes_true, css, wait }
 import ./app { start_rolling }
 
 with test_tabs
@@ -97,4 +97,19 @@ test "the gauge and the hint fit a phone" {
     box = tab.bounding_box(css(part))
     expect box.x >= 0.0 and box.x + box.width <= F64(width) and box.y + box.height <= F64(height)
   }
+}
+
+test "a side whose protection just matches the force shows as ready" {
+  tab = start_rolling()
+  tab.key_down("space")
+
+  // Four millimeters of snow and the peel come to the Cornice's 21.
+  expect becomes_true(5s, () => {
+    (tab.attribute(css(".section"), "aria-label") else "").starts_with(
+      "Protection on each side: 21"
+    )
+  })
+
+  tab.press("p")
+  expect color_in_section(tab, 1, 146.0) == ready_green
 }

@@ -84,3 +84,30 @@ test "at the picnic the orange stops, and its coat and the clock stay as they we
   expect (run.orange, run.steps) == (arrived.orange, arrived.steps)
   expect run.body.speed < 1.0
 }
+
+test "a hazard strikes the side that faces it" {
+  // These are the directions below, low in front, in front and above, with y running downward.
+  (kind, across, down) = each(
+    (HazardKind.drop, -0.2, 0.98),
+    (HazardKind.rocks, 0.71, 0.71),
+    (HazardKind.brambles, 1.0, 0.0),
+    (HazardKind.gulls, 0.0, -1.0),
+  )
+  route = Route([over(:rock, 600.0), facing(kind, 9, 900.0)])
+  var run = Run(route)
+  while run.knocks.is_empty() { _ = run.step(route, true) }
+
+  // A side spans 45 degrees, and the cosine of half of that is 0.92.
+  direction = run.body.direction_of(run.knocks[0].side)
+  expect direction.cos() * across + direction.sin() * down > 0.9
+}
+
+test "a bounce doesn't pick anything up, even for an instant" {
+  route = Route([over(:sand, 900.0)])
+  var run = Run(route)
+  while not run.has_arrived(route) {
+    for event in run.step(route, false) {
+      expect event.change is :bounced(impact) and impact.chipped is none
+    }
+  }
+}
