@@ -23,7 +23,9 @@ const commands = [
 var listener = shortcuts.Listener()
 
 fn key_down(event: KeyEvent) {
-  if game.phase == :rolling and hold_keys.has(event.key) {
+  // A key that's still down at the picnic goes on repeating, and would scroll the cutaway away.
+  is_still_down = game.is_gripped_by(:key(event.key))
+  if is_still_down or (game.phase == :rolling and hold_keys.has(event.key)) {
     event.prevent_default()
     game.press(:key(event.key))
     return

@@ -52,7 +52,7 @@ pub view RibbonIcon(ribbon: Ribbon, is_won: Bool) {
   <span
     class="rosette rosette-{ribbon.name}"
     class.won={is_won}
-    title="{ribbon.title}: {ribbon.goal}"
+    data-tip="{ribbon.title}: {ribbon.goal}"
     role="img"
     aria-label="{ribbon.title}: {if is_won { "won" } else { "not won" }}"
   >

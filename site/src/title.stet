@@ -1,5 +1,6 @@
 // The first screen, where the player picks a trail.
 import icons { Icon }
+import widgets/tooltips
 import ./game
 import ./guide { Guide }
 import ./parts { RibbonIcon }
@@ -26,6 +27,7 @@ pub view Title() {
       <button on.click={@shows_guide = true}><Icon name={icons.book_open}/>"How to play"</button>
     </footer>
   </section>
+  <tooltips.Tooltips/>
   if @shows_guide { <Guide on.close={@shows_guide = false}/> }
 }
 
@@ -42,7 +44,7 @@ view TrailChoice(trail: Trail) {
     />
     <span class="name"><strong>{trail.title}</strong><small>{trail.blurb}</small></span>
     if best is some(run) {
-      <span class="best" title="Freshness on your best run">"{run.freshness}%"</span>
+      <span class="best" data-tip="Freshness on your best run">"{run.freshness}%"</span>
     }
     <span class="rosettes">
       for ribbon in Ribbon.all {

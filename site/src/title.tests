@@ -42,6 +42,9 @@ test "each trail shows its own best, and a damaged logbook counts as an empty on
   tab.reload()
   expect tab.texts(css(".trail:nth-child(2) .best")) == ["72%"]
   expect tab.attribute(css(".rosette.won"), "aria-label") == "Still chilled: won"
+  tab.hover(css(".rosette.won"))
+  wait(1s)
+  expect tab.is_visible("Still chilled: Some snow left")
 
   tab.store(:local, "logbook", `{"bests":{"millstream":{"ribbons":[],"freshness":720}}}`)
   tab.reload()
