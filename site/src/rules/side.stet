@@ -102,7 +102,7 @@ pub fn Side.strike(edit self, blow: Blow) -> Impact {
   claim result.blow == blow and result.protection == (old self).protection(blow.kind)
   claim result.bruise == max(0, blow.force - result.protection)
   claim @bruise == old @bruise + result.bruise
-  claim @is_worn_from(old self)
+  claim @is_worn_from(old self) and @stack.size >= outer_layer_start(old @stack)
 
   // A blow that the coat can stop leaves no mark, and any blow chips a coated side.
   claim (@bruise > old @bruise) == (blow.force > (old self).protection(blow.kind))
