@@ -1,5 +1,6 @@
 // One side of the orange: the stack of material on it, and its bruise.
 import ./material { Blow, BlowKind, Material, shielding }
+import ./rulebook { Skin }
 
 // A side holds this many millimeters, and then nothing more sticks to it.
 pub const capacity = 10
@@ -13,11 +14,14 @@ pub type Side { pub readonly stack: List<Material>, pub readonly bruise: Int }
 
 pub fn Side.new() -> Side { Side { stack: [], bruise: 0 } }
 
+pub spec fn Side.skin(self) -> Skin { Skin { stack: @stack, bruise: @bruise } }
+
 pub fn Side.depth(self) -> Int { @stack.size }
 
 pub fn Side.outermost(self) -> Material? { @stack.last() }
 
 pub fn Side.protection(self, kind: BlowKind) -> Int {
+  claim result == @skin().protection(kind)
   claim result >= peel_protection
 
   peel_protection + @stack.sum(material => Int(shielding(material, kind)))
@@ -37,6 +41,7 @@ pub spec fn Side.keeps_order_of(self, before: Side) -> Bool {
 
 // Adds as much as there's room for, and returns how much that was.
 pub fn Side.gather(edit self, material: Material, millimeters: u8) -> Int {
+  claim @skin() == (old self).skin().coated(material, millimeters)
   claim result == min(Int(millimeters), capacity - old @stack.size)
   claim @stack.size == old @stack.size + result and @bruise == old @bruise
   claim (old self).is_worn_from(self)
@@ -61,6 +66,7 @@ fn outer_layer_start(stack: [Material]) -> Int {
 // Takes up to `millimeters` off the outer layer, and returns how much came off. It stops at the
 // layer underneath.
 pub fn Side.wear(edit self, millimeters: u8) -> Int {
+  claim @skin() == (old self).skin().worn(millimeters)
   claim @is_worn_from(old self) and @bruise == old @bruise
   claim result == old @stack.size - @stack.size
   claim result == min(Int(millimeters), old @stack.size - outer_layer_start(old @stack))
@@ -72,6 +78,7 @@ pub fn Side.wear(edit self, millimeters: u8) -> Int {
 
 // Melts a millimeter of snow, unless something covers it. Returns whether any melted.
 pub fn Side.melt(edit self) -> Bool {
+  claim @skin() == (old self).skin().warmed()
   claim result == (old @stack.last() == some(Material.snow))
   claim @stack.size == old @stack.size - (if result { 1 } else { 0 })
   claim @is_worn_from(old self) and @bruise == old @bruise
@@ -81,6 +88,7 @@ pub fn Side.melt(edit self) -> Bool {
 
 // Hardens the outer layer if it's wet mud, and returns whether it was.
 pub fn Side.bake(edit self) -> Bool {
+  claim @skin() == (old self).skin().baked()
   claim result == (old @stack.last() == some(Material.mud))
   claim @stack.size == old @stack.size and @bruise == old @bruise
   claim every at, was in old @stack {
@@ -99,6 +107,7 @@ pub data Impact { blow: Blow, protection: Int, bruise: Int, chipped: Material? }
 
 // The whole coat meets the blow, and only then does some of it come off.
 pub fn Side.strike(edit self, blow: Blow) -> Impact {
+  claim @skin() == (old self).skin().struck(blow) and result.chipped == old @stack.last()
   claim result.blow == blow and result.protection == (old self).protection(blow.kind)
   claim result.bruise == max(0, blow.force - result.protection)
   claim @bruise == old @bruise + result.bruise

@@ -1,0 +1,63 @@
+// What README.md says becomes of one side, as definitions that side.stet and run.stet are proved to
+// follow. It's never built. Its amounts are written out again on purpose, so that a slip in the
+// code's doesn't change them too.
+import ./material { Blow, BlowKind, Material, shielding }
+
+// A side as the rules see it. Each item of the stack is a millimeter, from the peel outward.
+pub spec data Skin { stack: [Material], bruise: Int }
+
+// The thickness of the outer layer.
+spec fn outer_depth(stack: [Material]) -> Int {
+  opaque
+
+  claim 0 <= result <= stack.size and (stack.is_empty() or result > 0)
+  claim every at in stack.size - result..stack.size { stack[at] == stack.last() }
+  claim result == stack.size or stack[stack.size - result - 1] != stack.last()
+
+  if stack.size < 2 { return stack.size }
+  under = stack[..stack.size - 1]
+  if under.last() == stack.last() { outer_depth(under) + 1 } else { 1 }
+}
+
+spec fn layer(material: Material, millimeters: Int) -> [Material] {
+  opaque
+
+  claim result.size == max(millimeters, 0) and (every each in result { each == material })
+
+  if millimeters <= 0 { [] } else { layer(material, millimeters - 1) + [material] }
+}
+
+pub spec fn Skin.protection(self, kind: BlowKind) -> Int {
+  5 + @stack.sum(material => Int(shielding(material, kind)))
+}
+
+pub spec fn Skin.coated(self, material: Material, millimeters: Int) -> Skin {
+  Skin { ..self, stack: @stack + layer(material, min(millimeters, 10 - @stack.size)) }
+}
+
+// Wear stops at the layer underneath.
+pub spec fn Skin.worn(self, millimeters: Int) -> Skin {
+  Skin { ..self, stack: @stack[..@stack.size - millimeters.clamp(0, outer_depth(@stack))] }
+}
+
+pub spec fn Skin.baked(self) -> Skin {
+  if @stack.last() != some(Material.mud) { return self }
+
+  depth = outer_depth(@stack)
+  Skin { ..self, stack: @stack[..@stack.size - depth] + layer(:clay, depth) }
+}
+
+pub spec fn Skin.warmed(self) -> Skin {
+  if @stack.last() == some(Material.snow) { @worn(1) } else { self }
+}
+
+pub spec fn Skin.struck(self, blow: Blow) -> Skin {
+  chip = match (blow.kind, @stack.last()) {
+    (:thud, some(:snow)) => 3
+    (:thud, some(:mud) | some(:clay)) => 4
+    (:thud, some(:sand)) => 6
+    else => 1
+  }
+
+  Skin { ..@worn(chip), bruise: @bruise + max(0, blow.force - @protection(blow.kind)) }
+}
