@@ -66,6 +66,11 @@ pub fn Body.clearance(self, route: Route, orange: Orange) -> F64 { @resting_y(ro
 
 // Moves on by one step, and returns true if the orange has just landed.
 pub fn Body.advance(edit self, route: Route, orange: Orange, is_held: Bool) -> Bool {
+  claim result == (@is_grounded and not old @is_grounded)
+
+  // An orange that's let go doesn't stay on the ground.
+  claim is_held or not (@is_grounded and old @is_grounded)
+
   from = @x
   @speed += (@cruising_speed(route, is_held) - @speed) * 2.5 * step_seconds
   @x += @speed * step_seconds

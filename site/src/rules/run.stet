@@ -4,8 +4,11 @@ import ./body { Body, fruit_radius, step_seconds }
 import ./material { Blow, Material }
 import ./orange { Orange, SideIndex, side_count }
 import ./route { Route }
+import ./rulebook { Meeting, Skin, blow_from }
 import ./side { Impact }
 import ./stretch { Ground, Hazard, HazardKind }
+
+part meetings
 
 // An ordinary bounce chips the coat, and is too light to bruise even bare peel.
 const bounce = Blow { kind: :thud, force: 4 }
@@ -57,6 +60,17 @@ pub fn Run.seconds(self) -> F64 { F64(@steps) * step_seconds }
 pub fn Run.has_arrived(self, route: Route) -> Bool { @body.x >= route.length }
 
 pub fn Run.step(edit self, route: Route, is_held: Bool) -> List<Event> {
+  // Each side ends up exactly as the rulebook says, given what it met.
+  claim if not (old self).has_arrived(route) {
+    step = Step { before: old self, after: self, route, is_held }
+    step.remembers_rightly() and every index in 0..side_count {
+      @skin(index) == (old self).skin(index).after(step.meeting(index))
+    }
+  }
+
+  // What the picnic shows is what crossed the line.
+  claim if (old self).has_arrived(route) { identical(self, Run { ..old self, body: @body }) }
+
   // A side gains something only while it's held against the ground, and only what lies there.
   claim every index in 0..side_count {
     stack = @orange.sides[index].stack
@@ -91,6 +105,9 @@ pub fn Run.step(edit self, route: Route, is_held: Bool) -> List<Event> {
 
 // Returns true if the orange has just landed.
 fn Run.move(edit self, route: Route, is_held: Bool) -> Bool {
+  claim result == (@body.is_grounded and not old @body.is_grounded)
+  claim @last_touched == (if @body.is_grounded { old @last_touched } else { none })
+
   from = @body.x
   has_landed = @body.advance(route, @orange, is_held)
   if route.cliff_between(from, @body.x) is some(cliff) { @falling_from = cliff }
@@ -99,6 +116,18 @@ fn Run.move(edit self, route: Route, is_held: Bool) -> Bool {
 }
 
 fn Run.touch_ground(edit self, route: Route, edit events: List<Event>) {
+  claim every index in 0..side_count {
+    was = (old self).skin(index)
+    if index == @body.side_down(route)
+        and old @last_touched != some(index)
+        and @falling_from is none {
+      @skin(index)
+        == was.rolled_on(route.ground_at(@body.x), old @orange.sides[(index + 4) % 8].stack.size)
+    } else {
+      @skin(index) == was
+    }
+  }
+
   side = @body.side_down(route)
   if @last_touched == some(side) or @falling_from is not none { return }
 
@@ -109,6 +138,12 @@ fn Run.touch_ground(edit self, route: Route, edit events: List<Event>) {
 }
 
 fn roll_on(edit orange: Orange, index: SideIndex, ground: Ground) -> Change? {
+  claim orange.sides[index].skin() == (old orange.sides[index]).skin()
+    .rolled_on(ground, old orange.sides[(index + 4) % 8].stack.size)
+  claim every other in 0..side_count {
+    other == index or orange.sides[other] == old orange.sides[other]
+  }
+
   if ground.sticks is some(material) {
     helping = orange.helping(index, material)
     added = orange.sides[index].gather(material, helping)

@@ -1,4 +1,5 @@
 import ./cutaway { layers_of }
+import ./side { side_with }
 import ./stretch { Stretch }
 
 fn over(ground: Ground, length: F64) -> Stretch { Stretch { ground, length, slope: 0.2 } }
@@ -110,4 +111,79 @@ test "a bounce doesn't pick anything up, even for an instant" {
       expect event.change is :bounced(impact) and impact.chipped is none
     }
   }
+}
+
+// The snow at the far end keeps the air cold, so nothing melts on the way.
+fn cold_route(ground: Ground) -> Route { Route([over(ground, 3000.0), over(:snow, 100.0)]) }
+
+fn dropped_in(layers: [(Material, u8)], route: Route) -> Run {
+  Run { ..Run(route), orange: Orange { sides: [side_with(layers); side_count] } }
+}
+
+// Goes by where each side points, and not by `side_down`. These routes fall 1 in 5.
+fn lowest_side(body: Body) -> SideIndex {
+  lowest = List.filled_by(side_count, index => index).max_by(index => {
+    direction = body.direction_of(index)
+    ((direction.sin() - 0.2 * direction.cos()) * 1e6).to_int_clamped()
+  })
+
+  lowest else panic("the orange has sides")
+}
+
+test "each bounce chips the side that lands, and no other" {
+  (material, chip) =
+    each((Material.snow, 3), (Material.mud, 4), (Material.clay, 4), (Material.sand, 6))
+  route = cold_route(:boards)
+  var run = dropped_in([(material, 10)], route), depths = [10; side_count]
+  for _ in 0..12 {
+    _ = run.step(route, false)
+    while not run.body.is_grounded { _ = run.step(route, false) }
+    lowest = lowest_side(run.body)
+    depths[lowest] = max(0, depths[lowest] - chip)
+    expect run.orange.sides.map(side => side.depth()) == depths[..]
+  }
+}
+
+test "a held orange lands without a chip, from the balloon or from a bounce" {
+  route = cold_route(:boards)
+  var run = dropped_in([(:sand, 10)], route)
+  for _ in 0..4 {
+    while not run.body.is_grounded { expect run.step(route, true).is_empty() }
+    expect run.orange.total_coat() == 80
+    _ = run.step(route, false)
+    expect not run.body.is_grounded
+  }
+}
+
+// Holds the button until every side has been down once.
+fn after_one_turn(layers: [(Material, u8)], ground: Ground) -> Orange {
+  route = cold_route(ground)
+  var run = dropped_in(layers, route), touched = Set<Int>()
+  while touched.size < side_count {
+    _ = run.step(route, true)
+    if run.body.is_grounded { touched.add(run.body.side_down(route)) }
+  }
+
+  run.orange
+}
+
+test "a turn in water takes 2 mm off each side, and stops at the layer underneath" {
+  material = each(Material.snow, Material.mud, Material.sand)
+  washed = after_one_turn([(material, 7)], :water)
+  expect washed.sides.all(side => side == side_with([(material, 5)]))
+  rinsed = after_one_turn([(:sand, 3), (:clay, 1), (:snow, 2), (:sand, 1)], :water)
+  expect rinsed.sides.all(side => side == side_with([(:sand, 3), (:clay, 1), (:snow, 2)]))
+}
+
+test "hot slabs are the only ground that bakes mud" {
+  ground = each(Ground.all)
+  expect after_one_turn([(:mud, 3)], ground).total_of(:clay)
+    == (if ground == :slabs { 24 } else { 0 })
+}
+
+test "rolling on rock, grass or the boardwalk leaves a coat as it was" {
+  ground = each(Ground.rock, Ground.grass, Ground.boards)
+  material = each(Material.all)
+  expect after_one_turn([(material, 5)], ground).sides
+    .all(side => side == side_with([(material, 5)]))
 }

@@ -1,0 +1,68 @@
+part of run
+
+// Which side meets what in a step, as definitions for `Run.step`'s claims. They're never built.
+spec data Step { before: Run, after: Run, route: Route, is_held: Bool }
+
+spec fn Run.skin(self, index: SideIndex) -> Skin { @orange.sides[index].skin() }
+
+spec fn Step.is_down(self, index: Int) -> Bool {
+  @after.body.is_grounded and index == @after.body.side_down(@route)
+}
+
+spec fn Step.has_landed(self) -> Bool { @after.body.is_grounded and not @before.body.is_grounded }
+
+// The cliff that the orange has gone over since it last landed.
+spec fn Step.cliff(self) -> Hazard? {
+  crossed = @route.cliff_between(@before.body.x, @after.body.x)
+  if crossed is none { @before.falling_from } else { crossed }
+}
+
+spec fn Step.is_rolling(self) -> Bool { @is_held and @after.body.is_grounded and @cliff() is none }
+
+// A held orange settles without a bounce, unless it has fallen from a cliff.
+spec fn Step.landing(self) -> Blow? {
+  if not @has_landed() { return none }
+  if @cliff() is some(cliff) { return blow_from(cliff) }
+  if @is_held { none } else { Blow { kind: :thud, force: 4 } }
+}
+
+// The rock, bramble or gull that struck. Whether one is within reach is left to the tests.
+spec fn Step.obstacle(self) -> Hazard? {
+  falls = if @has_landed() and @cliff() is not none { 1 } else { 0 }
+  if @after.knocks.size == @before.knocks.size + falls { return none }
+  @route.obstacles.get(@before.obstacles_passed)?.hazard
+}
+
+spec fn Step.side_facing(self, hazard: Hazard) -> Int {
+  @after.body.side_toward(point_of_impact(hazard.kind))
+}
+
+spec fn Step.meeting(self, index: SideIndex) -> Meeting {
+  has_turned_down = @is_down(index) and @before.last_touched != some(index)
+  thaw = @before.thaw + @route.warmth_at(@after.body.x) * step_seconds
+  Meeting {
+    ground: if @is_rolling() and has_turned_down { @route.ground_at(@after.body.x) } else { none },
+    opposite_depth: @before.skin((index + 4) % 8).stack.size,
+    landing: if @is_down(index) { @landing() } else { none },
+    obstacle: if @obstacle() is some(hazard) and index == @side_facing(hazard) {
+      blow_from(hazard)
+    } else {
+      none
+    },
+    is_warmed: index == @before.next_to_thaw and not (thaw < 1.0),
+  }
+}
+
+// A side is remembered for as long as it stays down, and a cliff until the orange lands.
+spec fn Step.remembers_rightly(self) -> Bool {
+  touched = if not @after.body.is_grounded {
+    none
+  } else if @is_rolling() {
+    some(@after.body.side_down(@route))
+  } else {
+    @before.last_touched
+  }
+
+  @after.last_touched == touched
+    and @after.falling_from == (if @has_landed() { none } else { @cliff() })
+}
