@@ -5,8 +5,8 @@ spec data Step { before: Run, after: Run, route: Route, is_held: Bool }
 
 spec fn Run.skin(self, index: SideIndex) -> Skin { @orange.sides[index].skin() }
 
-spec fn Step.is_down(self, index: Int) -> Bool {
-  @after.body.is_grounded and index == @after.body.side_down(@route)
+spec fn Run.stands_on(self, index: Int, route: Route) -> Bool {
+  @body.is_grounded and index == @body.side_down(route)
 }
 
 spec fn Step.has_landed(self) -> Bool { @after.body.is_grounded and not @before.body.is_grounded }
@@ -20,10 +20,9 @@ spec fn Step.cliff(self) -> Hazard? {
 spec fn Step.is_rolling(self) -> Bool { @is_held and @after.body.is_grounded and @cliff() is none }
 
 // A held orange settles without a bounce, unless it has fallen from a cliff.
-spec fn Step.landing(self) -> Blow? {
-  if not @has_landed() { return none }
-  if @cliff() is some(cliff) { return blow_from(cliff) }
-  if @is_held { none } else { Blow { kind: :thud, force: 4 } }
+spec fn landing_blow(falling_from: Hazard?, is_held: Bool) -> Blow? {
+  if falling_from is some(cliff) { return blow_from(cliff) }
+  if is_held { none } else { Blow { kind: :thud, force: 4 } }
 }
 
 // The rock, bramble or gull that struck. Whether one is within reach is left to the tests.
@@ -37,19 +36,24 @@ spec fn Step.side_facing(self, hazard: Hazard) -> Int {
   @after.body.side_toward(point_of_impact(hazard.kind))
 }
 
+spec fn is_thawing(thaw: F64, warmth: F64) -> Bool {
+  warmth != 0.0 and not (thaw + warmth * step_seconds < 1.0)
+}
+
 spec fn Step.meeting(self, index: SideIndex) -> Meeting {
-  has_turned_down = @is_down(index) and @before.last_touched != some(index)
-  thaw = @before.thaw + @route.warmth_at(@after.body.x) * step_seconds
+  is_down = @after.stands_on(index, @route)
+  has_turned_down = is_down and @before.last_touched != some(index)
+  warmth = @route.warmth_at(@after.body.x)
   Meeting {
     ground: if @is_rolling() and has_turned_down { @route.ground_at(@after.body.x) } else { none },
     opposite_depth: @before.skin((index + 4) % 8).stack.size,
-    landing: if @is_down(index) { @landing() } else { none },
+    landing: if is_down and @has_landed() { landing_blow(@cliff(), @is_held) } else { none },
     obstacle: if @obstacle() is some(hazard) and index == @side_facing(hazard) {
       blow_from(hazard)
     } else {
       none
     },
-    is_warmed: index == @before.next_to_thaw and not (thaw < 1.0),
+    is_warmed: index == @before.next_to_thaw and is_thawing(@before.thaw, warmth),
   }
 }
 

@@ -107,5 +107,7 @@ pub fn Route.progress_at(self, x: F64) -> F64 { (x / @length).clamp(0.0, 1.0) }
 
 // How many times a second the air gets to melt a millimeter of snow, on one side after another.
 pub fn Route.warmth_at(self, x: F64) -> F64 {
+  claim (result == 0.0) == (x < @snow_line)
+
   if x < @snow_line { 0.0 } else { 2.0 + 4.0 * @progress_at(x) }
 }

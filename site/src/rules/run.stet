@@ -87,6 +87,24 @@ pub fn Run.step(edit self, route: Route, is_held: Bool) -> List<Event> {
     @orange.sides[index].keeps_order_of(old @orange.sides[index])
   }
 
+  // Mud bakes only on a side that's held against hot slabs.
+  claim every index in 0..side_count {
+    (was, now) = (old @orange.sides[index].stack, @orange.sides[index].stack)
+    is_on_slabs = is_held and @stands_on(index, route) and route.ground_at(@body.x) == :slabs
+    is_on_slabs or every at in 0..min(was.size, now.size) { now[at] == was[at] }
+  }
+
+  // A side loses nothing unless it bounces, rolls in water or is struck by a hazard. Otherwise the
+  // most that goes is a millimeter of uncovered snow, below the snow line.
+  claim every index in 0..side_count {
+    (was, now) = (old @orange.sides[index].stack, @orange.sides[index].stack)
+    has_bounced = @stands_on(index, route) and not is_held and not old @body.is_grounded
+    is_washed = @stands_on(index, route) and is_held and route.ground_at(@body.x) == :water
+    is_struck = any at in old @knocks.size..@knocks.size { @knocks[at].side == index }
+    may_melt = was.last() == some(Material.snow) and not (@body.x < route.snow_line)
+    has_bounced or is_washed or is_struck or now.size >= was.size - (if may_melt { 1 } else { 0 })
+  }
+
   // On the picnic blanket, the orange just rolls to a stop.
   if @has_arrived(route) {
     _ = @body.advance(route, @orange, true)
@@ -159,6 +177,17 @@ fn roll_on(edit orange: Orange, index: SideIndex, ground: Ground) -> Change? {
 
 // A held orange settles without a bounce, unless it has fallen from a cliff.
 fn Run.land(edit self, route: Route, is_held: Bool, edit events: List<Event>) {
+  claim @falling_from is none
+    and @knocks.size == old @knocks.size + (if old @falling_from is none { 0 } else { 1 })
+  claim every index in 0..side_count {
+    was = (old self).skin(index)
+    if index == @body.side_down(route) and landing_blow(old @falling_from, is_held) is some(blow) {
+      @skin(index) == was.struck(blow)
+    } else {
+      @skin(index) == was
+    }
+  }
+
   side = @body.side_down(route)
   if @falling_from.take() is some(cliff) {
     @suffer(cliff, side, edit events)
@@ -197,6 +226,14 @@ fn Run.suffer(edit self, hazard: Hazard, side: SideIndex, edit events: List<Even
 }
 
 fn Run.warm(edit self, warmth: F64, edit events: List<Event>) {
+  claim every index in 0..side_count {
+    was = (old self).skin(index)
+    is_warmed = index == old @next_to_thaw and is_thawing(old @thaw, warmth)
+    @skin(index) == (if is_warmed { was.warmed() } else { was })
+  }
+
+  if warmth == 0.0 { return }
+
   @thaw += warmth * step_seconds
   if @thaw < 1.0 { return }
 
