@@ -68,6 +68,9 @@ pub fn Body.clearance(self, route: Route, orange: Orange) -> F64 { @resting_y(ro
 pub fn Body.advance(edit self, route: Route, orange: Orange, is_held: Bool) -> Bool {
   claim result == (@is_grounded and not old @is_grounded)
 
+  // "Grounded" means that its surface is on the slope, and not just near it.
+  claim if @is_grounded { identical(@y, @resting_y(route, orange)) }
+
   // An orange that's let go doesn't stay on the ground.
   claim is_held or not (@is_grounded and old @is_grounded)
 

@@ -36,6 +36,15 @@ spec fn Step.side_facing(self, hazard: Hazard) -> Int {
   @after.body.side_toward(point_of_impact(hazard.kind))
 }
 
+spec fn Step.explains(self, knock: Knock) -> Bool {
+  is_fall =
+    @has_landed() and @cliff() == some(knock.hazard) and @after.stands_on(knock.side, @route)
+  is_obstacle = @obstacle() == some(knock.hazard)
+    and knock.side == @side_facing(knock.hazard)
+    and @after.obstacles_passed == @before.obstacles_passed + 1
+  is_fall or is_obstacle
+}
+
 spec fn is_thawing(thaw: F64, warmth: F64) -> Bool {
   warmth != 0.0 and not (thaw + warmth * step_seconds < 1.0)
 }

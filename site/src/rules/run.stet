@@ -68,6 +68,12 @@ pub fn Run.step(edit self, route: Route, is_held: Bool) -> List<Event> {
     }
   }
 
+  // A blow is recorded only for a landing from a cliff, or for the next obstacle as it's passed.
+  claim @knocks.starts_with(old @knocks)
+  claim every at in old @knocks.size..@knocks.size {
+    Step { before: old self, after: self, route, is_held }.explains(@knocks[at])
+  }
+
   // What the picnic shows is what crossed the line.
   claim if (old self).has_arrived(route) { identical(self, Run { ..old self, body: @body }) }
 

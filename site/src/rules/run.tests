@@ -187,3 +187,12 @@ test "rolling on rock, grass or the boardwalk leaves a coat as it was" {
   expect after_one_turn([(material, 5)], ground).sides
     .all(side => side == side_with([(material, 5)]))
 }
+
+test "warm air melts every side in turn, at about 4 mm a second over a whole route" {
+  route = Route([over(:grass, 3000.0)])
+  var run = dropped_in([(:snow, 10)], route)
+  while not run.has_arrived(route) { _ = run.step(route, true) }
+  melted = 80 - run.orange.total_coat()
+  expect F64(melted).is_near(4.0 * run.seconds(), 2.0)
+  expect run.orange.sides.all(side => 0 <= 10 - side.depth() - melted / side_count <= 1)
+}

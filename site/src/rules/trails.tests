@@ -1,4 +1,6 @@
-import ./run { Run }
+import ./material { Material }
+import ./orange { side_count }
+import ./run { Change, Event, Run }
 import ./verdict { encounters, ribbons_won_by }
 
 // Starts with the button held, and lets go or presses again at each of these places.
@@ -35,4 +37,87 @@ test "each hazard's share of the bruising is reported once" {
   report = encounters(route, run.knocks)
   expect report.sum(encounter => encounter.bruise) == run.orange.total_bruise()
   expect report.sum(encounter => encounter.blows) == run.knocks.size
+}
+
+// Plays a trail with the button held and let go in turn, for each of these counts of steps, over
+// and over. `watch` is given the run before and after each step, and that step's events.
+fn play(route: Route, spells: [u8], watch: fn(Run, Run, [Event])) -> Run {
+  var run = Run(route), spell = 0
+  while not run.has_arrived(route) {
+    for _ in 0..=Int(spells.get(spell % max(spells.size, 1)) else 0) {
+      before = copy run
+      events = run.step(route, spells.is_empty() or spell % 2 == 0)
+      watch(before, run, events)
+    }
+
+    spell += 1
+  }
+
+  run
+}
+
+test "however a trail is played, each cliff, bramble and gull strikes once" (spells: List<u8>) {
+  route = each(Trail.all).route()
+  run = play(route, spells, (_, _, _) => {})
+  for hazard in route.spans.filter_map(span => span.stretch.hazard) {
+    placed = (route.cliffs + route.obstacles).count(obstacle => obstacle.hazard == hazard)
+    blows = run.knocks.count(knock => knock.hazard == hazard)
+    expect placed > 0 and (if hazard.kind == :rocks { blows <= placed } else { blows == placed })
+  }
+}
+
+test "however a trail is played, a side touches the ground only if it's the lowest" (
+  spells: List<u8>,
+) {
+  route = each(Trail.all).route()
+  _ = play(route, spells, (before, run, _) => {
+    body = run.body
+    if not body.is_grounded { return }
+
+    // The center is a radius from the slope, and a side's coat adds 2.2 units a millimeter to that.
+    slope = route.slope_at(body.x)
+    height = (route.level_at(body.x) - body.y) / slope.hypot(1.0)
+    down = body.side_down(route)
+    radii = [7, 0, 1].map(turn => 26.0 + 2.2 * F64(before.orange.sides[(down + turn) % 8].depth()))
+    expect radii.any(radius => radius < height + 0.001)
+      and radii.any(radius => radius > height - 0.001)
+
+    // A side spans 45 degrees, and the cosine of half of that is 0.9239.
+    direction = body.direction_of(down)
+    expect (direction.sin() - slope * direction.cos()) / slope.hypot(1.0) > 0.9238
+
+    // A rolling orange skips no side, and never turns back to gather twice.
+    if before.body.is_grounded {
+      expect (down - before.body.side_down(route)).floor_mod(side_count) is 0 | 7
+    }
+  })
+}
+
+// Whether an event's words fit what became of its side, if it was that side's only one in a step.
+fn tells_of(change: Change, was: [Material], now: [Material]) -> Bool {
+  match change {
+    :gathered(material) => now.size > was.size and now.last() == some(material)
+    :washed(material) => now.size < was.size and was.last() == some(material)
+    :baked => was.last() == some(Material.mud) and now.last() == some(Material.clay)
+    :melted => now.size == was.size - 1 and was.last() == some(Material.snow)
+    :bounced(impact) | :struck(_, impact) => impact.chipped == was.last()
+  }
+}
+
+test "the page is told of all that happens to a side, and of nothing else" (spells: List<u8>) {
+  route = each(Trail.all).route()
+  _ = play(route, spells, (before, run, events) => {
+    for index, side in run.orange.sides {
+      was = before.orange.sides[index]
+      changes = events.filter(event => event.side == index).map(event => event.change)
+      if changes.is_empty() { expect side == was }
+      if changes is [change] { expect tells_of(change, was.stack, side.stack) }
+    }
+
+    expect events.filter(event => event.change is :struck(_, _))
+      == run.knocks[before.knocks.size..].map(knock => Event {
+        side: knock.side,
+        change: :struck(knock.hazard, knock.impact),
+      })
+  })
 }
