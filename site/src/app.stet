@@ -9,6 +9,9 @@ import ./sound
 import ./stage { Stage }
 import ./title { Title }
 
+// Nothing is saved but a run that has crossed the line, and the mute setting.
+claim never uses Storage.set except [game.cross_the_line, sound.toggle]
+
 const hold_keys = [" ", "ArrowDown"]
 
 type Action = pause | restart | mute

@@ -26,6 +26,17 @@ pub fn Logbook.best_on(self, trail: Trail) -> Result? { @bests.get(trail.name) }
 
 // Returns true if this is a new best.
 pub fn Logbook.enter(edit self, trail: Trail, run: Result) -> Bool {
+  // A first run is a best, and so is one with more ribbons, or as many and more freshness.
+  claim result == match old @bests.get(trail.name) {
+    some(best) => run.ribbons.size > best.ribbons.size
+      or (run.ribbons.size == best.ribbons.size and run.freshness > best.freshness)
+    none => true
+  }
+
+  claim every name: Text {
+    name == trail.name or @bests.get(name) == old @bests.get(name)
+  }
+
   claim if result { @bests.get(trail.name) == run } else { identical(self, old self) }
 
   // No run takes a ribbon off any trail's count.

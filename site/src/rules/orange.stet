@@ -14,6 +14,7 @@ pub fn Orange.total_bruise(self) -> Int { @sides.sum(side => side.bruise) }
 
 // A percentage, from which each point of bruising takes one.
 pub fn Orange.freshness(self) -> Int {
+  claim result == max(0, 100 - @sides.sum(side => side.bruise))
   claim 0 <= result <= 100
   claim (result == 100) == (every side in @sides { side.bruise == 0 })
 

@@ -17,6 +17,8 @@ pub fn Ribbon.is_won_by(self, orange: Orange) -> Bool {
     result == (every side in orange.sides { side.bruise == 0 })
   }
 
+  claim if self == :easy_peeler { result == (orange.sides.sum(side => side.stack.size) <= 16) }
+
   claim if self == :chilled {
     result == (any side in orange.sides { side.stack.has(:snow) })
   }
@@ -29,6 +31,10 @@ pub fn Ribbon.is_won_by(self, orange: Orange) -> Bool {
 }
 
 pub fn ribbons_won_by(orange: Orange) -> List<Ribbon> {
+  claim every ribbon: Ribbon {
+    result.count(won => won == ribbon) == (if ribbon.is_won_by(orange) { 1 } else { 0 })
+  }
+
   Ribbon.all.filter(ribbon => ribbon.is_won_by(orange))
 }
 
