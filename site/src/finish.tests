@@ -1,7 +1,8 @@
-import test_tabs { BrowserTab, becomes_true, css, wait }
+import test_tabs { BrowserTab, becomes_true, css, open_tab, wait }
 import ./app { start_rolling }
 import ./hud { color_in_section }
 import ./rules/material { Material }
+import ./rules/orange { Orange }
 import ./rules/trails { Trail, follow }
 
 with test_tabs
@@ -16,28 +17,25 @@ table painted(material: Material?) -> (Int, Int, Int) {
   none        => (0xd9, 0xe4, 0xe0)
 }
 
-// Reads a side's listed layers back into a stack.
+// Reads a side's listed layers back into a stack, and checks the swatch beside each.
 fn listed_stack(tab: BrowserTab, side: Int) -> List<Material> {
-  tab.texts(css("tbody tr:nth-child({side}) li")).flat_map(layer => {
+  items = "tbody tr:nth-child({side}) li"
+  var stack = List<Material>()
+  for at, layer in tab.texts(css(items)) {
     (amount, some(label)) = layer.cut_text(" mm ") else panic("a layer has no thickness")
     material =
       Material.all.first_where(known => known.label == label) else panic("unknown material")
-    List.filled(amount.to_int() else panic("a thickness isn't a number"), material)
-  })
+    stack.grow_by(amount.to_int() else panic("a thickness isn't a number"), material)
+
+    (red, green, blue) = painted(material)
+    style = tab.attribute(css("{items}:nth-child({at + 1}) .swatch"), "style") else ""
+    expect style.contains("background-color: rgb({red}, {green}, {blue})")
+  }
+
+  stack
 }
 
-test "the cutaway lists and draws every millimeter and bruise that the orange arrived with" {
-  set_time_limit(5m)
-  tab = start_rolling()
-  tab.key_down("space")
-  expected = follow(Trail.goat_track.route(), []).orange
-
-  // After the gulls, nothing more happens to an orange that's held.
-  wait(55s)
-  expect tab.is_visible("{expected.total_coat()} mm of coat")
-  expect tab.is_visible("{expected.total_of(:snow)} mm of snow left")
-  wait_for_picnic(tab)
-
+fn expect_cutaway_of(tab: BrowserTab, expected: Orange) {
   for index, side in expected.sides {
     expect listed_stack(tab, index + 1) == side.stack
     for at in 0..10 {
@@ -53,11 +51,50 @@ test "the cutaway lists and draws every millimeter and bruise that the orange ar
   expect tab.texts(css("tbody td:last-child")) == bruises
   expect tab.texts(css(".totals"))
     == ["{100 - expected.total_bruise()}% fresh, in {expected.total_coat()} mm of coat"]
+}
+
+test "the cutaway lists and draws every millimeter and bruise that the orange arrived with" {
+  set_time_limit(5m)
+  tab = start_rolling()
+  tab.key_down("space")
+  expected = follow(Trail.goat_track.route(), []).orange
+
+  // After the gulls, nothing more happens to an orange that's held.
+  wait(55s)
+  expect tab.is_visible("{expected.total_coat()} mm of coat")
+  expect tab.is_visible("{expected.total_of(:snow)} mm of snow left")
+  wait_for_picnic(tab)
+
+  expect_cutaway_of(tab, expected)
   expect tab.texts(css(".ribbons li.won strong")) == ["Still chilled"]
 
   // Space is still down, and letting go of it mustn't press anything.
   tab.key_up("space")
   expect tab.is_visible("Roll again")
+}
+
+test "the cutaway tells all four materials apart, and the run is saved under its own trail" {
+  set_time_limit(5m)
+  expected = follow(Trail.north_face.route(), []).orange
+
+  // If a change to the trail makes this false, find another run that arrives with them all.
+  expect Material.all.all(material => expected.total_of(material) > 0)
+
+  tab = open_tab("/")
+  tab.set_frame_rate(10)
+  tab.click("The North Face")
+  tab.click("Drop the orange")
+  tab.key_down("space")
+  wait(55s)
+  wait_for_picnic(tab)
+  expect_cutaway_of(tab, expected)
+  expect tab.texts(css(".encounters li"))[..2]
+    == ["The Serac 1 blow stopped", "The Long Drop 1 blow stopped"]
+
+  tab.key_up("space")
+  tab.click("Choose a trail")
+  expect tab.texts(css(".best")) == ["{100 - expected.total_bruise()}%"]
+  expect tab.count(css(".trail:nth-child(3) .best")) == 1
 }
 
 test "an orange that's never held is bare marmalade, and the next one starts fresh" {

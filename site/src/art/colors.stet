@@ -29,3 +29,13 @@ pub table ground_color(ground: Ground) -> Literal {
   :sand   => "#f2d184"
   :boards => "#c79a68"
 }
+
+// No two materials look alike, and nor do any two grounds.
+expect Set.of(Material.all.map(material => "{material_color(material)}")).size == Material.all.size
+expect Set.of(Ground.all.map(ground => "{ground_color(ground)}")).size == Ground.all.size
+
+test "a ground has the color of what sticks from it" {
+  for ground in Ground.all {
+    if ground.sticks is some(material) { expect ground_color(ground) == material_color(material) }
+  }
+}
