@@ -36,3 +36,12 @@ test "the air is warm only below the snow, and warmer lower down" {
   expect route.warmth_at(999.0) == 0.0
   expect 0.0 < route.warmth_at(1000.0) < route.warmth_at(2000.0)
 }
+
+test "the snow line is below the last of the snow" {
+  route = Route([Ground.snow, Ground.water, Ground.snow, Ground.grass].map(ground => {
+    Stretch { ground, length: 500.0, slope: 0.2 }
+  }))
+
+  expect route.warmth_at(700.0) == 0.0 and route.warmth_at(1499.0) == 0.0
+  expect route.warmth_at(1500.0) > 0.0
+}
