@@ -23,27 +23,53 @@ It's written in Stet, whose pages are experimental. It has only been tried in Ch
 
 ## The rules that it keeps
 
+The brief gives no amounts, so these are the game's own. All of them are proved for every step of
+a run, on any route and however the button is pressed.
+
+| When a side | Then |
+|-|-|
+| rolls onto snow or sand | it gains 1 mm, up to 10 mm in all |
+| rolls onto mud | it gains 2 mm, or 1 mm if it's thinner than the side opposite |
+| rolls onto hot slabs | its outer layer bakes, if that's wet mud |
+| rolls into water | it loses 2 mm, unless its outer layer is baked mud |
+| rolls onto rock, grass or the boardwalk | nothing happens |
+| lands from a bounce or a cliff | it loses 3 mm of snow, 4 mm of wet or baked mud, or 6 mm of sand |
+| lands with the button held, and not from a cliff | it loses nothing to the landing |
+| is struck by a rock, a bramble or a gull | it loses 1 mm |
+| has its turn in warm air | it loses 1 mm, if its outer layer is snow |
+
+Each loss stops at the layer underneath. A side meets the ground once each time that it comes down,
+and nothing changes the orange once it has crossed the line.
+
 | Rule | Proved | Only tested |
 |-|-|-|
-| Material sticks only to the side touching the ground. | In any step of a run, a side grows only if the button is held, the orange is grounded and that side is the one that's down. It gains only what that ground is made of. | The geometry that says when the orange is grounded and which side is down, and that rolling does gather. |
-| Layers come off in reverse order. | In any step, whatever stays on a side keeps its place, so nothing leaves from under something else. Mud may bake where it is. A chip stops at the next layer, and covered snow doesn't melt. | How much a bounce, a blow or water takes off. |
-| An impact bruises only if it exceeds the protection on that side. | A blow bruises its side by exactly its force less that side's protection, or not at all. Each side's bruise is the sum of what hazards did to it, so plain bounces never bruise. | The sum that gives a side's protection, and which side a hazard meets. |
-| Each side's layers are listed exactly in the cutaway. | The list of layers spells out the side's stack, with none missing, moved, empty or split in two. | That the page prints and paints that list. A test plays a run, and reads back every row and the color of every millimeter. |
+| Material sticks only to the side touching the ground. | A side grows only if the button is held, the orange is grounded and that side is the one that's down. It then does gain what that ground is made of, and nothing else. | The geometry that says how high a grounded orange sits, which side is down and which ground is under it. That the slope shows that side on the ground. |
+| Layers come off in reverse order. | Whatever stays on a side keeps its place, so nothing leaves from under something else. A side loses nothing unless it's the one that bounces, rolls in water or is struck, apart from uncovered snow below the snow line. Mud bakes where it is, and only on a side that's held against hot slabs. | Where the snow line is, how fast the air melts snow, and that every side gets its turn. |
+| An impact bruises only if it exceeds the protection on that side. | A side's protection is the peel's 5, plus the guide's figure for each millimeter as the blow arrives. A blow bruises its side by exactly its force less that, or not at all. Each bruise comes from a landing from a cliff or from an obstacle on the route, so plain bounces never bruise. | The guide's figures. Which side faces a hazard, and when one is within reach. That each cliff, bramble and gull strikes once. |
+| Each side's layers are listed exactly in the cutaway. | The list of layers spells out the side's stack, with none missing, moved, empty or split in two. | That the page prints and paints that list. Tests play two trails, one of which ends with all four materials, and read back every row, every swatch and the color of every millimeter. |
 
-It's also proved that no side holds over 10 mm, that the recommended coat is the best against its
-blow, that "Flawless" means no bruise and "Still chilled" some snow, and that entering a run in the
-logbook never lowers a trail's count of ribbons.
+It's also proved that the recommended coat is the best against its blow, that freshness is 100 less
+the bruises and stops at 0, and that each ribbon is won just when its goal is met. The logbook takes
+a run just when it's the trail's first, or has more ribbons than the best, or as many and more
+freshness, and it leaves the other trails alone. The compiler checks that only crossing the line and
+muting save anything. That the page enters the right run under the right trail is only tested.
+
+The proofs stop at site/src/rules, and say nothing of a call that panics. No rule is left to a check
+at run time.
 
 Tests show that each trail can be run for all three ribbons, that neither always holding nor never
-holding avoids bruises, and that following the first trail's hints wins it. Page tests cover the
-keys, mouse and touch, pausing, saved runs and phone sizes. The scenery was checked by eye. The
-sounds are played in tests, but nobody has listened to them.
+holding avoids bruises, and that following the first trail's hints wins it. Others play every trail
+with generated presses, and check the geometry, the forecast, and the events behind the chips and
+sounds. Page tests cover the keys, mouse and touch, pausing, saved runs and phone sizes. The scenery
+was checked by eye. The sounds are played in tests, but nobody has listened to them.
 
 ## The code
 
 - site/src/rules has the game as plain values, with its claims. side.stet is one side's stack,
   body.stet the motion, and run.stet joins them in fixed steps of 1/120 s. trails.stet has the
   trails, and a change to one may need a new winning line in trails.tests.
+- rulebook.stet and meetings.stet, in that folder, restate the rules for the claims, and are never
+  built. To change an amount above, change both the code and the rulebook, and don't merge them.
 - site/src/art draws on the canvas, and can't change a run.
 - The rest of site/src is the page. game.stet has its state, and app.stet its keys and screens.
 
