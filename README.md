@@ -54,8 +54,8 @@ a run just when it's the trail's first, or has more ribbons than the best, or as
 freshness, and it leaves the other trails alone. The compiler checks that only crossing the line and
 muting save anything. That the page enters the right run under the right trail is only tested.
 
-The proofs stop at site/src/rules, and say nothing of a call that panics. No rule is left to a check
-at run time.
+The proofs stop at site/src/rules, and say nothing of a call that panics. A saved logbook is checked
+as it's read, and a damaged one counts as empty.
 
 Tests show that each trail can be run for all three ribbons, that neither always holding nor never
 holding avoids bruises, and that following the first trail's hints wins it. Others play every trail

@@ -24,6 +24,7 @@ pub fn layers_of(stack: [Material]) -> List<Layer> {
 
   var layers = List<Layer>()
   for done, material in stack {
+    // The layers so far describe the millimeters so far.
     invariant spelled_out(layers) == stack[..done]
 
     if layers.last()?.material == some(material) {

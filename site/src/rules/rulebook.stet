@@ -53,6 +53,10 @@ pub spec fn Skin.baked(self) -> Skin {
 
 pub spec fn Skin.warmed(self) -> Skin {
   opaque
+
+  claim result.stack.size
+    == @stack.size - (if @stack.last() == some(Material.snow) { 1 } else { 0 })
+
   if @stack.last() == some(Material.snow) { @worn(1) } else { self }
 }
 
@@ -71,6 +75,14 @@ pub spec fn Skin.struck(self, blow: Blow) -> Skin {
 // Mud sticks twice as thickly to a side that's at least as deep as the one opposite.
 pub spec fn Skin.rolled_on(self, ground: Ground, opposite_depth: Int) -> Skin {
   opaque
+
+  claim ground == :water or result.stack.size >= @stack.size
+  claim if ground != :water
+      and result.stack.size == @stack.size
+      and result.stack.last() == some(Material.snow) {
+    result == self
+  }
+
   match ground {
     :snow => @coated(:snow, 1)
     :sand => @coated(:sand, 1)

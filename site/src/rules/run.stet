@@ -211,6 +211,12 @@ table point_of_impact(kind: HazardKind) -> F64 {
 }
 
 fn Run.meet_obstacle(edit self, route: Route, edit events: List<Event>) {
+  claim @knocks.starts_with(old @knocks) and @knocks.size <= old @knocks.size + 1
+  claim every index in 0..side_count {
+    is_struck = @knocks.size > old @knocks.size and @knocks[old @knocks.size].side == index
+    is_struck or @skin(index) == (old self).skin(index)
+  }
+
   obstacle = route.obstacles.get(@obstacles_passed) else return
   kind = obstacle.hazard.kind
   lead = if kind == :gulls { 0.0 } else { fruit_radius * 1.6 }
