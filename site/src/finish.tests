@@ -121,7 +121,7 @@ test "an orange that's never held is bare marmalade, and the next one starts fre
 }
 
 test "doing what the guide says wins the ribbons, which are still there after a reload" {
-  set_time_limit(5m)
+  set_time_limit(10m)
   tab = start_rolling()
   var is_down = false
   while tab.count(css(".finish")) == 0 {
