@@ -196,3 +196,30 @@ test "warm air melts every side in turn, at about 4 mm a second over a whole rou
   expect F64(melted).is_near(4.0 * run.seconds(), 2.0)
   expect run.orange.sides.all(side => 0 <= 10 - side.depth() - melted / side_count <= 1)
 }
+
+// Lets go ahead of a lone rock. Returns how near the orange's center came to the rock's foot, and
+// the number of blows.
+fn hop_at_rock(release_at: F64) -> (F64, Int) {
+  route = Route([over(:rock, 600.0), facing(:rocks, 9, 170.0), over(:rock, 200.0)])
+  rock_x = route.obstacles[0].x
+  var run = Run(route), nearest = 1e9
+  while not run.has_arrived(route) {
+    _ = run.step(route, run.body.x < release_at)
+    nearest = min(nearest, (run.body.x - rock_x).hypot(run.body.y - route.level_at(rock_x)))
+  }
+
+  (nearest, run.knocks.size)
+}
+
+test "a rock doesn't strike an orange that hops clean over it" {
+  // The rock is 42 high, and the orange's radius is 26.
+  (nearest, blows) = hop_at_rock(610.0)
+  expect nearest > 42.0 + 26.0
+  expect blows == 0
+}
+
+test "a rock strikes an orange that comes down on it" {
+  (nearest, blows) = hop_at_rock(530.0)
+  expect nearest < 27.0
+  expect blows == 1
+}
