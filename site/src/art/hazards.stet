@@ -23,7 +23,7 @@ pub fn draw_obstacles(pen: Pen, camera: Camera, route: Route, smashed: Set<Int>)
     if not camera.sees(obstacle.x, 120.0) { continue }
 
     placed(pen, obstacle.x, route.level_at(obstacle.x), () => match obstacle.hazard.kind {
-      :rocks => if not smashed.has(index) { draw_rock(pen, noise(index, 41)) }
+      :rocks => if not smashed.has(index) { draw_rock(pen, index) }
       :brambles => draw_bramble(pen, index)
       :drop | :gulls => return
     })
@@ -38,10 +38,16 @@ fn draw_sign(pen: Pen, force: u8) {
   lettering(pen, "{force}", 0.0, -119.0, 22.0, ink)
 }
 
-fn draw_rock(pen: Pen, chance: F64) {
-  tip = (chance * 14.0 - 9.0, -42.0)
-  shape(pen, [(-27.0, 8.0), (-21.0, -20.0), tip, (15.0, -27.0), (28.0, 18.0)], "#565a70")
-  shape(pen, [(2.0, 14.0), (-4.0, -16.0), tip, (15.0, -27.0), (28.0, 18.0)], "#7f849c")
+// The origin is the rock's foot.
+fn rock_outline(index: Int) -> List<(F64, F64)> {
+  tip = (noise(index, 41) * 14.0 - 9.0, -42.0)
+  [(-27.0, 8.0), (-21.0, -20.0), tip, (15.0, -27.0), (28.0, 18.0)]
+}
+
+fn draw_rock(pen: Pen, index: Int) {
+  outline = rock_outline(index)
+  shape(pen, outline, "#565a70")
+  shape(pen, [(2.0, 14.0), (-4.0, -16.0)][..] + outline[2..], "#7f849c")
 }
 
 fn draw_bramble(pen: Pen, index: Int) {

@@ -41,7 +41,7 @@ test "each hazard's share of the bruising is reported once" {
 
 // Plays a trail with the button held and let go in turn, for each of these counts of steps, over
 // and over. `watch` is given the run before and after each step, and that step's events.
-fn play(route: Route, spells: [u8], watch: fn(Run, Run, [Event])) -> Run {
+pub fn play(route: Route, spells: [u8], watch: fn(Run, Run, [Event])) -> Run {
   var run = Run(route), spell = 0
   while not run.has_arrived(route) {
     for _ in 0..=Int(spells.get(spell % max(spells.size, 1)) else 0) {
