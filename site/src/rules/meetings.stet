@@ -26,21 +26,22 @@ spec fn landing_blow(falling_from: Hazard?, is_held: Bool) -> Blow? {
 }
 
 // The rock, bramble or gull that struck. Whether one is within reach is left to the tests.
-spec fn Step.obstacle(self) -> Hazard? {
+spec fn Step.obstacle(self) -> Obstacle? {
   falls = if @has_landed() and @cliff() is not none { 1 } else { 0 }
   if @after.knocks.size == @before.knocks.size + falls { return none }
-  @route.obstacles.get(@before.obstacles_passed)?.hazard
+  @route.obstacles.get(@before.obstacles_passed)
 }
 
-spec fn Step.side_facing(self, hazard: Hazard) -> Int {
-  @after.body.side_toward(point_of_impact(hazard.kind))
+spec fn Step.side_facing(self, obstacle: Obstacle) -> Int {
+  side_facing(obstacle, @after.body, @route)
 }
 
 spec fn Step.explains(self, knock: Knock) -> Bool {
   is_fall =
     @has_landed() and @cliff() == some(knock.hazard) and @after.stands_on(knock.side, @route)
-  is_obstacle = @obstacle() == some(knock.hazard)
-    and knock.side == @side_facing(knock.hazard)
+  is_obstacle = @obstacle() is some(obstacle)
+    and knock.hazard == obstacle.hazard
+    and knock.side == @side_facing(obstacle)
     and @after.obstacles_passed == @before.obstacles_passed + 1
   is_fall or is_obstacle
 }
@@ -57,8 +58,8 @@ spec fn Step.meeting(self, index: SideIndex) -> Meeting {
     ground: if @is_rolling() and has_turned_down { @route.ground_at(@after.body.x) } else { none },
     opposite_depth: @before.skin((index + 4) % 8).stack.size,
     landing: if is_down and @has_landed() { landing_blow(@cliff(), @is_held) } else { none },
-    obstacle: if @obstacle() is some(hazard) and index == @side_facing(hazard) {
-      blow_from(hazard)
+    obstacle: if @obstacle() is some(obstacle) and index == @side_facing(obstacle) {
+      blow_from(obstacle.hazard)
     } else {
       none
     },

@@ -1,9 +1,9 @@
 // One trip down the mountain. This decides which side meets what, and side.stet what that does.
-import math { pi }
-import ./body { Body, fruit_radius, step_seconds }
+import ./body { Body, step_seconds }
+import ./contact { contact_with, side_facing }
 import ./material { Blow, Material }
 import ./orange { Orange, SideIndex, side_count }
-import ./route { Route }
+import ./route { Obstacle, Route }
 import ./rulebook { Meeting, Skin, blow_from }
 import ./side { Impact }
 import ./stretch { Ground, Hazard, HazardKind }
@@ -202,14 +202,6 @@ fn Run.land(edit self, route: Route, is_held: Bool, edit events: List<Event>) {
   }
 }
 
-// The direction from the orange's center to where a hazard hits it.
-table point_of_impact(kind: HazardKind) -> F64 {
-  :drop     => pi / 2.0
-  :rocks    => pi / 4.0
-  :brambles => 0.0
-  :gulls    => -pi / 2.0
-}
-
 fn Run.meet_obstacle(edit self, route: Route, edit events: List<Event>) {
   claim @knocks.starts_with(old @knocks) and @knocks.size <= old @knocks.size + 1
   claim every index in 0..side_count {
@@ -218,13 +210,12 @@ fn Run.meet_obstacle(edit self, route: Route, edit events: List<Event>) {
   }
 
   obstacle = route.obstacles.get(@obstacles_passed) else return
-  kind = obstacle.hazard.kind
-  lead = if kind == :gulls { 0.0 } else { fruit_radius * 1.6 }
-  if @body.x + lead < obstacle.x { return }
+  contact = contact_with(obstacle, @body, @orange, route)
+  if contact == :not_yet { return }
 
   @obstacles_passed += 1
-  if @body.clearance(route, @orange) > kind.reach { return }
-  @suffer(obstacle.hazard, @body.side_toward(point_of_impact(kind)), edit events)
+  if contact == :cleared { return }
+  @suffer(obstacle.hazard, side_facing(obstacle, @body, route), edit events)
 }
 
 fn Run.suffer(edit self, hazard: Hazard, side: SideIndex, edit events: List<Event>) {

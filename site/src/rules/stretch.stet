@@ -14,7 +14,7 @@ pub table Ground | label: Str  | sticks: Material? | pace: F64 {
 }
 
 // A drop is one cliff at the start of its stretch. The others repeat along theirs, every `spacing`
-// units, and an orange that's more than `reach` above the ground passes over them.
+// units, and stand `reach` above the ground.
 pub table HazardKind | blow: BlowKind | spacing: F64 | reach: F64 {
   drop               | :thud          | 0.0          | 0.0
   rocks              | :jab           | 165.0        | 38.0
