@@ -55,6 +55,15 @@ test "a pause stops the orange, and there's a moment to get ready afterward" {
   expect tab.is_visible("Bouncing") and not tab.is_visible("Carry on")
 }
 
+test "an orange goes on rolling after a pause, if Space was never let go" {
+  tab = start_rolling()
+  tab.key_down("space")
+  tab.press("p")
+  tab.press("p")
+  wait(2s)
+  expect tab.is_visible("Rolling")
+}
+
 test "leaving the tab pauses, and lets go of a key whose release would be missed" {
   tab = start_rolling()
   tab.key_down("down")
