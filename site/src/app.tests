@@ -64,6 +64,55 @@ test "an orange goes on rolling after a pause, if Space was never let go" {
   expect tab.is_visible("Rolling")
 }
 
+type Holder = space | down | mouse | finger
+
+fn take_hold(tab: BrowserTab, holder: Holder) {
+  match holder {
+    :space | :down => tab.key_down(holder.name)
+    :mouse => {
+      tab.point_at(css("#stage"), 900.0, 200.0)
+      tab.pointer_down()
+    }
+    :finger => {
+      // It slides a little, or the browser takes so short a touch for a tap, and moves the focus.
+      tab.finger_down(css("#stage"), 900.0, 200.0)
+      tab.finger_move(css("#stage"), 940.0, 200.0)
+    }
+  }
+}
+
+fn let_go(tab: BrowserTab, holder: Holder) {
+  match holder {
+    :space | :down => tab.key_up(holder.name)
+    :mouse => tab.pointer_up()
+    :finger => tab.finger_up()
+  }
+}
+
+test "whatever holds the button holds it until it's let go, in a pause or after one" {
+  set_time_limit(5m)
+  tab = start_rolling()
+  holder = each(Holder.all)
+  is_let_go_in_pause = each(true, false)
+
+  // Enter presses "Carry on", and after a Tab it presses "Start over".
+  for way_out in ["p", "escape", "enter", "tab enter"] {
+    take_hold(tab, holder)
+    tab.press("p")
+    if is_let_go_in_pause { let_go(tab, holder) }
+    expect tab.is_visible("Carry on")
+
+    for key in way_out.split(' ') { tab.press(key) }
+    expect not tab.is_visible("Carry on")
+    if not is_let_go_in_pause {
+      expect tab.is_visible("Rolling")
+      let_go(tab, holder)
+    }
+
+    expect tab.is_visible("Bouncing")
+  }
+}
+
 test "leaving the tab pauses, and lets go of a key whose release would be missed" {
   tab = start_rolling()
   tab.key_down("down")
