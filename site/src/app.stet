@@ -52,6 +52,7 @@ fn key_up(event: KeyEvent) {
 task pause_when_away {
   loop {
     await Window.wait_for(["blur", "visibilitychange"])
+    game.release_all()
     game.pause()
   }
 }

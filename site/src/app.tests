@@ -116,6 +116,7 @@ test "whatever holds the button holds it until it's let go, in a pause or after 
 test "leaving the tab pauses, and lets go of a key whose release would be missed" {
   tab = start_rolling()
   tab.key_down("down")
+  if each(true, false) { tab.press("p") }
   tab.hide()
   tab.show()
   tab.click("Carry on")

@@ -55,7 +55,6 @@ pub fn start() {
 }
 
 pub fn pause() {
-  @grips = Set<Grip>()
   if @phase == :rolling { @phase = :paused }
 }
 
@@ -77,6 +76,8 @@ pub fn is_gripped_by(grip: Grip) -> Bool { @grips.has(grip) }
 pub fn press(grip: Grip) { @grips.add(grip) }
 
 pub fn release(grip: Grip) { @grips.swap_remove(grip) }
+
+pub fn release_all() { @grips = Set<Grip>() }
 
 pub fn advance(seconds: F64) {
   if @phase is :choosing | :paused or get_ready.running { return }
