@@ -113,6 +113,30 @@ test "whatever holds the button holds it until it's let go, in a pause or after 
   }
 }
 
+test "letting go of Space after clicking Pause leaves the game paused" {
+  tab = start_rolling()
+  tab.key_down("space")
+  tab.click("Pause")
+  tab.key_repeat("space")
+  tab.key_up("space")
+  expect tab.is_visible("Carry on")
+}
+
+test "holding Escape down leaves the game paused" {
+  tab = start_rolling()
+  tab.key_down("escape")
+  tab.key_repeat("escape")
+  expect tab.is_visible("Carry on")
+}
+
+test "in a pause, R starts over, and Ctrl+P is left to the browser" {
+  tab = start_rolling()
+  tab.press("p")
+  key = each("r", "ctrl+p")
+  tab.press(key)
+  expect tab.is_visible("Carry on") == (key == "ctrl+p")
+}
+
 test "leaving the tab pauses, and lets go of a key whose release would be missed" {
   tab = start_rolling()
   tab.key_down("down")
