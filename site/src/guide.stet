@@ -2,12 +2,13 @@
 import fields
 import extra/data_table
 import widgets/dialog
+import ./keys { key_down }
 import ./parts { Swatch }
 import ./rules/material { BlowKind, Material, shielding }
 import ./rules/side { capacity, peel_protection }
 
 pub view Guide(on.close) {
-  <dialog.Dialog aria-label="How to play" class="guide" on.close={on.close()}>
+  <dialog.Dialog aria-label="How to play" class="guide" on.close={on.close()} on.keydown={key_down(event)}>
     <div class="stack">
       <h2 tabindex="-1" autofocus>"How to play"</h2>
       <p>

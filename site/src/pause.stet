@@ -1,13 +1,10 @@
 // The dialog that shows while a run is paused.
 import widgets/dialog
 import ./game
+import ./keys { key_down }
 
 pub view Pause() {
-  <dialog.Dialog
-    aria-label="Paused"
-    on.close={game.resume()}
-    on.keydown={if event.key.lower_ascii() == "p" and not event.repeat { game.resume() }}
-  >
+  <dialog.Dialog aria-label="Paused" on.close={game.resume()} on.keydown={key_down(event)}>
     <div class="stack">
       <h2>"Paused"</h2>
       <div class="row">

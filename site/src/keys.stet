@@ -1,0 +1,53 @@
+// The keyboard. A key that goes down in a dialog never leaves it, so each dialog calls `key_down`
+// too.
+import widgets/shortcuts { Command }
+import ./game
+import ./sound
+
+const hold_keys = [" ", "ArrowDown"]
+
+type Action = pause | restart | mute
+
+const mute = Command { id: Action.mute, label: "Mute", keys: "m" }
+
+const commands_in_run = [
+  Command { id: Action.pause, label: "Pause", keys: "p" },
+  Command { id: Action.pause, label: "Pause", keys: "escape" },
+  Command { id: Action.restart, label: "Start over", keys: "r" },
+  mute,
+]
+
+// Before a run, Escape is left to close the guide.
+live commands: List<Command<Action>> = if game.phase == :choosing {
+  [mute]
+} else {
+  commands_in_run
+}
+
+var listener = shortcuts.Listener()
+
+pub fn key_down(event: KeyEvent) {
+  // A key that's still down in a pause or at the picnic goes on repeating, and would press a button
+  // or scroll the cutaway away.
+  is_still_down = game.is_gripped_by(:key(event.key))
+  if is_still_down or (game.phase == :rolling and hold_keys.has(event.key)) {
+    event.prevent_default()
+    game.press(:key(event.key))
+    return
+  }
+
+  // The listener takes a repeat too, or a held Escape would close the pause that it opened.
+  action = @listener.press(event, @commands) else return
+  if event.repeat { return }
+  match action {
+    :pause => if game.phase == :paused { game.resume() } else { game.pause() }
+    :mute => sound.toggle()
+    :restart => game.start()
+  }
+}
+
+pub fn key_up(event: KeyEvent) {
+  // Some browsers press a focused button when Space comes up.
+  if game.is_gripped_by(:key(event.key)) { event.prevent_default() }
+  game.release(:key(event.key))
+}
