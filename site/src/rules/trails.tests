@@ -31,6 +31,16 @@ test "no trail can be won by holding all the way, or by never holding" {
   expect follow(route, [-1.0]).orange.freshness() == 0
 }
 
+test "the guide owns up to the melting where a held orange first loses snow to it" {
+  route = Trail.goat_track.route()
+  var run = Run(route), has_melted = false
+  while not has_melted {
+    has_melted = run.step(route, true).any(event => event.change == :melted)
+  }
+
+  expect route.span_at(run.body.x).stretch.hint.contains("melts")
+}
+
 test "each hazard's share of the bruising is reported once" {
   route = each(Trail.all).route()
   run = follow(route, if each(true, false) { [] } else { [-1.0] })
