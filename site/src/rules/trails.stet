@@ -25,8 +25,8 @@ fn goat_track() -> List<Stretch> {
     over(:snow, 2000.0, 0.26, "Hold to hug the slope and gather snow."),
     over(:snow, 1500.0, 0.24, "Only the side that lands pays for it. Hold to patch it.")
       .facing("The Cornice", :drop, 21),
-    over(:rock, 500.0, 0.18, "Keep holding. Rolling never loses a coat."),
-    over(:rock, 500.0, 0.20, "Keep holding. Rolling never loses a coat.")
+    over(:rock, 500.0, 0.18, "Keep holding. Snow melts here, but bouncing costs more."),
+    over(:rock, 500.0, 0.20, "Keep holding. Snow melts here, but bouncing costs more.")
       .facing("Eagle Crag", :drop, 33),
     over(:grass, 1900.0, 0.30, "Snow won't stop rocks. Let go, and bounce it off to make room."),
     over(:mud, 1250.0, 0.14, "Hold to gather mud. Snow sealed under it won't melt."),
