@@ -36,6 +36,14 @@ test "the guide gives each coat's protection against each hazard" {
   expect tab.count(css("dialog")) == 0
 }
 
+test "a saved run that has one ribbon four times counts as damaged" {
+  tab = open_tab("/")
+  ribbons = `["chilled","chilled","chilled","chilled"]`
+  tab.store(:local, "logbook", `{"bests":{"millstream":{"freshness":7,"ribbons":` + ribbons + "}}}")
+  tab.reload()
+  expect tab.count(css(".best")) == 0 and tab.is_visible("Drop the orange")
+}
+
 test "each trail shows its own best, and a damaged logbook counts as an empty one" {
   tab = open_tab("/")
   tab.store(:local, "logbook", `{"bests":{"millstream":{"ribbons":["chilled"],"freshness":72}}}`)
