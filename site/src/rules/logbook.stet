@@ -44,6 +44,11 @@ pub fn Logbook.enter(edit self, trail: Trail, run: Result) -> Bool {
     @bests.get(name) is some(after) and after.ribbons.size >= before.ribbons.size
   }
 
+  // Whatever was saved before, a player who wins every ribbon is shown them all.
+  claim if every ribbon: Ribbon { run.ribbons.has(ribbon) } {
+    @bests.get(trail.name) is some(best) and every ribbon: Ribbon { best.ribbons.has(ribbon) }
+  }
+
   if @best_on(trail) is some(best) and not run.beats(best) { return false }
   @bests[trail.name] = run
   true
