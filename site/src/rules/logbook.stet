@@ -6,7 +6,10 @@ import ./verdict { Ribbon, ribbons_won_by }
 
 pub type Percent = Int where 0 <= it <= 100
 
-pub data Result { ribbons: List<Ribbon>, freshness: Percent }
+pub type Result { pub readonly ribbons: List<Ribbon>, pub readonly freshness: Percent }
+  // Runs are ranked by how many ribbons they list, so none may be there twice.
+  claim @ribbons.size == Ribbon.all.count(ribbon => @ribbons.has(ribbon))
+
 pub Result is Json
 
 pub fn Result.of(orange: Orange) -> Result {
