@@ -36,6 +36,13 @@ test "the guide gives each coat's protection against each hazard" {
   expect tab.count(css("dialog")) == 0
 }
 
+test "the keyboard alone can find out what the marks beside a trail mean" {
+  tab = open_tab("/")
+  tab.press("tab")
+  tab.press("enter")
+  expect tab.has_text(css("dialog"), "Easy peeler") and tab.has_text(css("dialog"), "best run")
+}
+
 test "a saved run that has one ribbon four times counts as damaged" {
   tab = open_tab("/")
   ribbons = `["chilled","chilled","chilled","chilled"]`
