@@ -43,6 +43,20 @@ test "the keyboard alone can find out what the marks beside a trail mean" {
   expect tab.has_text(css("dialog"), "Easy peeler") and tab.has_text(css("dialog"), "best run")
 }
 
+test "whatever a tooltip says, the guide says too" {
+  tab = open_tab("/")
+  tab.store(:local, "logbook", `{"bests":{"goat_track":{"ribbons":["chilled"],"freshness":72}}}`)
+  rosettes = [1, 2, 3].map(place => ".trail:first-child .rosette:nth-child({place})")
+  tips = (rosettes + [".best"]).map(target => {
+    tab.attribute(css(target), "data-tip") else panic("it has no tooltip")
+  })
+
+  // There are no others, apart from the same ribbons on the other two trails.
+  expect tab.count(css("[data-tip]")) == tips.size + 2 * rosettes.size
+  tab.click("How to play")
+  for tip in tips { expect tab.has_text(css("dialog"), tip) }
+}
+
 test "a saved run that has one ribbon four times counts as damaged" {
   tab = open_tab("/")
   ribbons = `["chilled","chilled","chilled","chilled"]`
