@@ -3,6 +3,9 @@ h2 { outline: none }
 p, ul, li { margin: 0 }
 ul { padding-left: 1.2rem }
 
+.ribbons { padding-left: 0 }
+.ribbons li { display: flex; align-items: center; gap: 0.5rem }
+
 .figure { padding: 0.1rem 0.5rem; border-radius: 1rem }
 
 .best {

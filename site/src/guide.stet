@@ -3,12 +3,18 @@ import fields
 import extra/data_table
 import widgets/dialog
 import ./keys { key_down }
-import ./parts { Swatch }
+import ./parts { RibbonEmblem, Swatch }
 import ./rules/material { BlowKind, Material, shielding }
 import ./rules/side { capacity, peel_protection }
+import ./rules/verdict { Ribbon }
 
 pub view Guide(on.close) {
-  <dialog.Dialog aria-label="How to play" class="guide" on.close={on.close()} on.keydown={key_down(event)}>
+  <dialog.Dialog
+    aria-label="How to play"
+    class="guide"
+    on.close={on.close()}
+    on.keydown={key_down(event)}
+  >
     <div class="stack">
       <h2 tabindex="-1" autofocus>"How to play"</h2>
       <p>
@@ -28,8 +34,13 @@ pub view Guide(on.close) {
         <li>"Rolling through water washes off anything but baked mud."</li>
       </ul>
       <p>
-        "The picnic has a ribbon each for arriving unbruised, nearly clean, and with snow left."
+        "Freshness on your best run is shown beside each trail, with its ribbons from the picnic:"
       </p>
+      <ul class="ribbons">
+        for ribbon in Ribbon.all {
+          <li><RibbonEmblem ribbon={ribbon}/>"{ribbon.title}: {ribbon.goal}"</li>
+        }
+      </ul>
       <footer class="row">
         <small>
           <kbd>"P"</kbd> " pauses, " <kbd>"R"</kbd> " starts over, " <kbd>"M"</kbd> " mutes."

@@ -56,10 +56,14 @@ pub view RibbonIcon(ribbon: Ribbon, is_won: Bool) {
     role="img"
     aria-label="{ribbon.title}: {if is_won { "won" } else { "not won" }}"
   >
-    match ribbon {
-      :flawless => <Icon name={icons.sparkles}/>
-      :easy_peeler => <Icon name={icons.citrus}/>
-      :chilled => <Icon name={icons.snowflake}/>
-    }
+    <RibbonEmblem ribbon={ribbon}/>
   </span>
+}
+
+pub view RibbonEmblem(ribbon: Ribbon) {
+  match ribbon {
+    :flawless => <Icon name={icons.sparkles}/>
+    :easy_peeler => <Icon name={icons.citrus}/>
+    :chilled => <Icon name={icons.snowflake}/>
+  }
 }
