@@ -74,6 +74,11 @@ pub fn Body.advance(edit self, route: Route, orange: Orange, is_held: Bool) -> B
   // An orange that's let go doesn't stay on the ground.
   claim is_held or not (@is_grounded and old @is_grounded)
 
+  // One that's held hugs the slope, and leaves it only at a cliff.
+  claim if is_held and old @is_grounded {
+    @is_grounded == (route.cliff_between(old @x, @x) is none)
+  }
+
   from = @x
   @speed += (@cruising_speed(route, is_held) - @speed) * 2.5 * step_seconds
   @x += @speed * step_seconds

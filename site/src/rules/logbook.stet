@@ -13,6 +13,9 @@ pub type Result { pub readonly ribbons: List<Ribbon>, pub readonly freshness: Pe
 pub Result is Json
 
 pub fn Result.of(orange: Orange) -> Result {
+  claim every ribbon: Ribbon { result.ribbons.has(ribbon) == ribbon.is_won_by(orange) }
+  claim result.freshness == orange.freshness()
+
   Result { ribbons: ribbons_won_by(orange), freshness: orange.freshness() }
 }
 

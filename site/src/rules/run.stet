@@ -53,7 +53,11 @@ spec fn Knock.bruise_on(self, index: Int) -> Int {
   if @side == index { @impact.bruise } else { 0 }
 }
 
-pub fn Run.new(route: Route) -> Run { Run { body: Body.above_summit(route) } }
+pub fn Run.new(route: Route) -> Run {
+  claim every side in result.orange.sides { side.stack.is_empty() and side.bruise == 0 }
+
+  Run { body: Body.above_summit(route) }
+}
 
 pub fn Run.seconds(self) -> F64 { F64(@steps) * step_seconds }
 
