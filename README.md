@@ -3,16 +3,31 @@
 A one-button game on a 2D canvas. An orange drops from a balloon onto a mountaintop, and you get it
 to a picnic by the sea. There are three trails, of about a minute each.
 
+## Questions for the owner
+
+- **Should a ribbon, once won, be kept?** Each trail shows only its best run, ranked by ribbons and
+  then freshness. So a run at 10% with the other two ribbons replaces one that was just Flawless,
+  and that ribbon goes from the title. The alternative is to keep every ribbon and the highest
+  freshness separately.
+- **Should a ruined orange win ribbons?** Never pressing at all arrives at 0% and wins Easy peeler,
+  which outranks a run at 99% with no ribbon. The alternative is a least freshness for any ribbon.
+- **Should one damaged entry empty the whole logbook?** It does now, though the old text is kept in
+  the browser under `logbook.unread`. The alternative is to drop only that trail's run.
+
+## Playing
+
 - **Hold** Space or ↓, or press anywhere, to roll. The side on the ground gathers snow, mud or sand.
 - **Let go** to bounce. Each landing chips the outer layer off one side.
 - **Dress for what's ahead:** snow for drops, baked mud for rocks, and sand for thorns and gulls. A
   side holds only 10 mm, so you have to shed one coat to make room for the next. The gauge shows
   each side's protection against the next hazard.
+- A well-timed hop clears a rock. Nothing clears brambles or gulls.
 - Snow melts lower down unless it's covered. Mud goes on lopsided, and bakes on hot slabs. Water
   washes off all but baked mud.
 - The picnic shows a cutaway of the layers and bruises. It has a ribbon each for arriving unbruised,
   nearly clean, and with snow left. Your best run on each trail is kept in the browser.
-- P or Escape pauses, R starts over, and M mutes.
+- P or Escape pauses and carries on, R starts over, and M mutes. A hold lasts through a pause, but
+  leaving the window pauses and lets go. A key that goes down in a menu is that menu's.
 
 It's written in Stet, whose pages are experimental. It has only been tried in Chromium.
 
@@ -39,20 +54,23 @@ a run, on any route and however the button is pressed.
 | has its turn in warm air | it loses 1 mm, if its outer layer is snow |
 
 Each loss stops at the layer underneath. A side meets the ground once each time that it comes down,
-and nothing changes the orange once it has crossed the line.
+and nothing changes the orange once it has crossed the line. It's also proved that a run starts
+bare, and that a held orange leaves the ground only at a cliff.
 
 | Rule | Proved | Only tested |
 |-|-|-|
 | Material sticks only to the side touching the ground. | A side grows only if the button is held, the orange is grounded and that side is the one that's down. It then does gain what that ground is made of, and nothing else. | The geometry that says how high a grounded orange sits, which side is down and which ground is under it. That the slope shows that side on the ground. |
 | Layers come off in reverse order. | Whatever stays on a side keeps its place, so nothing leaves from under something else. A side loses nothing unless it's the one that bounces, rolls in water or is struck, apart from uncovered snow below the snow line. Mud bakes where it is, and only on a side that's held against hot slabs. | Where the snow line is, how fast the air melts snow, and that every side gets its turn. |
-| An impact bruises only if it exceeds the protection on that side. | A side's protection is the peel's 5, plus the guide's figure for each millimeter as the blow arrives. A blow bruises its side by exactly its force less that, or not at all. Each bruise comes from a landing from a cliff or from an obstacle on the route, so plain bounces never bruise. | The guide's figures. Which side faces a hazard, and when one is within reach. That each cliff, bramble and gull strikes once. |
+| An impact bruises only if it exceeds the protection on that side. | A side's protection is the peel's 5, plus the guide's figure for each millimeter as the blow arrives. A blow bruises its side by exactly its force less that, or not at all. Each bruise comes from a landing from a cliff or from an obstacle on the route, so plain bounces never bruise. | The guide's figures. Which side faces a hazard, and whether a rock, a bramble or a gull strikes at all. That a rock strikes just when it's seen to touch, give or take half the fruit's radius, or when the orange rolls too near to hop it. That each cliff, bramble and gull on the three trails strikes once. |
 | Each side's layers are listed exactly in the cutaway. | The list of layers spells out the side's stack, with none missing, moved, empty or split in two. | That the page prints and paints that list. Tests play two trails, one of which ends with all four materials, and read back every row, every swatch and the color of every millimeter. |
 
 It's also proved that the recommended coat is the best against its blow, that freshness is 100 less
 the bruises and stops at 0, and that each ribbon is won just when its goal is met. The logbook takes
 a run just when it's the trail's first, or has more ribbons than the best, or as many and more
-freshness, and it leaves the other trails alone. The compiler checks that only crossing the line and
-muting save anything. That the page enters the right run under the right trail is only tested.
+freshness, and it leaves the other trails alone. A run's entry has just the orange's freshness and
+ribbons, each once, and a trail has all three after any run that wins them. The compiler checks that
+only crossing the line and muting save anything. That the page enters the right run under the right
+trail is only tested.
 
 The proofs stop at site/src/rules, and say nothing of a call that panics. A saved logbook is checked
 as it's read, and a damaged one counts as empty.
@@ -60,18 +78,21 @@ as it's read, and a damaged one counts as empty.
 Tests show that each trail can be run for all three ribbons, that neither always holding nor never
 holding avoids bruises, and that following the first trail's hints wins it. Others play every trail
 with generated presses, and check the geometry, the forecast, and the events behind the chips and
-sounds. Page tests cover the keys, mouse and touch, pausing, saved runs and phone sizes. The scenery
-was checked by eye. The sounds are played in tests, but nobody has listened to them.
+sounds. Page tests cover the keys, mouse and touch, holding on through a pause, the shortcuts in each
+dialog, saved runs and phone sizes. The scenery and the hints' words were checked by eye. The sounds
+are played in tests, but nobody has listened to them.
 
 ## The code
 
 - site/src/rules has the game as plain values, with its claims. side.stet is one side's stack,
-  body.stet the motion, and run.stet joins them in fixed steps of 1/120 s. trails.stet has the
-  trails, and a change to one may need a new winning line in trails.tests.
+  body.stet the motion, contact.stet when an obstacle meets it, and run.stet joins them in fixed
+  steps of 1/120 s. trails.stet has the trails, and a change to one may need a new winning line in
+  trails.tests. Keep cliffs far enough apart to land between, or only the last one strikes.
 - rulebook.stet and meetings.stet, in that folder, restate the rules for the claims, and are never
   built. To change an amount above, change both the code and the rulebook, and don't merge them.
 - site/src/art draws on the canvas, and can't change a run.
-- The rest of site/src is the page. game.stet has its state, and app.stet its keys and screens.
+- The rest of site/src is the page. game.stet has its state, keys.stet its keyboard, and app.stet
+  its screens.
 
 The page uses Stet's look, icons, dialog, shortcuts, tooltips and data_table. The held key is
 handled by hand, since shortcuts reports presses and not releases. The trails are radio buttons and
