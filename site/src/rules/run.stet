@@ -78,6 +78,11 @@ pub fn Run.step(edit self, route: Route, is_held: Bool) -> List<Event> {
     Step { before: old self, after: self, route, is_held }.explains(@knocks[at])
   }
 
+  // The button reaches the orange: held, it hugs the slope, and let go, it doesn't stay down.
+  claim if old @body.is_grounded and not (old self).has_arrived(route) {
+    @body.is_grounded == (is_held and route.cliff_between(old @body.x, @body.x) is none)
+  }
+
   // What the picnic shows is what crossed the line.
   claim if (old self).has_arrived(route) { identical(self, Run { ..old self, body: @body }) }
 
