@@ -3,16 +3,19 @@
 A one-button game on a 2D canvas. An orange drops from a balloon onto a mountaintop, and you get it
 to a picnic by the sea. There are three trails, of about a minute each.
 
-## Questions for the owner
+## Ribbons and the logbook
 
-- **Should a ribbon, once won, be kept?** Each trail shows only its best run, ranked by ribbons and
-  then freshness. So a run at 10% with the other two ribbons replaces one that was just Flawless,
-  and that ribbon goes from the title. The alternative is to keep every ribbon and the highest
-  freshness separately.
-- **Should a ruined orange win ribbons?** Never pressing at all arrives at 0% and wins Easy peeler,
-  which outranks a run at 99% with no ribbon. The alternative is a least freshness for any ribbon.
-- **Should one damaged entry empty the whole logbook?** It does now, though the old text is kept in
-  the browser under `logbook.unread`. The alternative is to drop only that trail's run.
+- **A ruined orange wins nothing.** A ribbon needs its own goal and at least 55% freshness, which is
+  where "Best for juice" ends. Under that, the finish says that the orange is too bruised. So does
+  the gauge after the last hazard, which still measures the coat but no longer sets it a target.
+- **A ribbon, once won, is kept.** Runs aren't ranked. Each trail keeps every ribbon won on it and,
+  separately, the highest freshness of any finished run. The title shows both, and they may come
+  from different runs. A logbook from before these rules keeps even a ribbon won under 55%.
+- **The finish shows only this run's ribbons,** and marks with "New" each that the trail didn't
+  have. It says "Your best on this trail" just for a trail's first finish, or a strictly fresher one.
+- **A limit: a damaged logbook counts as empty as a whole,** since the page never writes one. Its
+  text stays in the browser's local storage under `logbook`, and the next finish moves it to
+  `logbook.unread`.
 
 ## Playing
 
@@ -25,7 +28,9 @@ to a picnic by the sea. There are three trails, of about a minute each.
 - Snow melts lower down unless it's covered. Mud goes on lopsided, and bakes on hot slabs. Water
   washes off all but baked mud.
 - The picnic shows a cutaway of the layers and bruises. It has a ribbon each for arriving unbruised,
-  nearly clean, and with snow left. Your best run on each trail is kept in the browser.
+  nearly clean, and with snow left. Each trail's ribbons and best freshness are kept in the browser.
+- In a window of 1280 by 800 or more, the orange and its picnic are in view beside the finish's
+  panel. On a phone that's on its side, the cutaway's picture and the buttons need no scrolling.
 - P or Escape pauses and carries on, R starts over, and M mutes. A hold lasts through a pause, but
   leaving the window pauses and lets go. A key that goes down in a menu is that menu's.
 
