@@ -64,6 +64,8 @@ main :is(th, td) { height: auto; padding: 0.35rem 0.4rem }
   vertical-align: -0.08em;
 }
 
+.too-bruised { margin: 0; font-weight: 700; color: var(--bad) }
+
 .rosette {
   display: inline-grid;
   place-content: center;

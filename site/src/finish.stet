@@ -3,11 +3,11 @@ import fields
 import icons { Icon }
 import extra/data_table
 import ./game
-import ./parts { HazardIcon, RibbonIcon, Section, Swatch }
+import ./parts { HazardIcon, RibbonIcon, Section, Swatch, TooBruised }
 import ./rules/cutaway { layers_of }
 import ./rules/orange { Orange }
 import ./rules/side { Side }
-import ./rules/verdict { Encounter, Ribbon, encounters, headline }
+import ./rules/verdict { Encounter, Ribbon, encounters, headline, is_too_bruised }
 
 pub view Finish() {
   orange = game.run.orange
@@ -20,6 +20,7 @@ pub view Finish() {
           <p>"{game.trail.title}, in {game.run.seconds().to_fixed(1)} seconds"</p>
           <h1>{headline(orange.freshness())}</h1>
           <p class="totals">"{orange.freshness()}% fresh, in {orange.total_coat()} mm of coat"</p>
+          if is_too_bruised(orange) { <TooBruised/> }
         </hgroup>
         <ul class="ribbons">
           for ribbon in Ribbon.all {

@@ -7,7 +7,34 @@ import ./rules/trails { Trail, follow }
 
 with test_tabs
 
+const too_bruised = "Too bruised for ribbons: they need 55% fresh."
+
 fn wait_for_picnic(tab: BrowserTab) { expect becomes_true(40s, () => tab.is_visible("Roll again")) }
+
+// Goes from the title to the finish, with the button held all the way or never.
+fn run_down(tab: BrowserTab, trail: Trail, is_held: Bool) {
+  tab.set_frame_rate(10)
+  tab.click(trail.title)
+  tab.click("Drop the orange")
+  if is_held { tab.key_down("space") }
+  wait(55s)
+  wait_for_picnic(tab)
+  if is_held { tab.key_up("space") }
+}
+
+fn ribbons_won(tab: BrowserTab) -> List<Text> { tab.texts(css(".ribbons li.won strong")) }
+
+// The freshness and the won ribbons that the title shows for each trail.
+fn records(tab: BrowserTab) -> List<Text> {
+  List.filled_by(3, index => {
+    row = ".trail:nth-child({index + 1})"
+    won = ["Flawless", "Easy peeler", "Still chilled"].filter(title => {
+      tab.count(css("{row} .rosette.won[aria-label='{title}: won']")) == 1
+    })
+
+    (tab.texts(css("{row} .best")) + won.map(title => "{title}")).join(", ")
+  })
+}
 
 table painted(material: Material?) -> (Int, Int, Int) {
   some(:snow) => (0xf6, 0xfb, 0xff)
@@ -63,10 +90,13 @@ test "the cutaway lists and draws every millimeter and bruise that the orange ar
   wait(55s)
   expect tab.is_visible("{expected.total_coat()} mm of coat")
   expect tab.is_visible("{expected.total_of(:snow)} mm of snow left")
+  expect tab.texts(css(".forecast > *"))[..3] == ["No more hazards", "The picnic", too_bruised]
+  expect not tab.has_text(css(".gauge"), "Aim for") and tab.count(css(".readiness")) == 0
   wait_for_picnic(tab)
 
   expect_cutaway_of(tab, expected)
-  expect tab.texts(css(".ribbons li.won strong")) == ["Still chilled"]
+  expect tab.is_visible("48% fresh, in 79 mm of coat") and expected.total_of(:snow) > 0
+  expect ribbons_won(tab).is_empty() and tab.is_visible(too_bruised)
 
   // Space is still down, and letting go of it mustn't press anything.
   tab.key_up("space")
@@ -132,10 +162,35 @@ test "doing what the guide says wins the ribbons, which are still there after a 
     wait(200ms)
   }
 
-  expect tab.texts(css(".ribbons li.won strong")) == ["Flawless", "Easy peeler", "Still chilled"]
+  expect ribbons_won(tab) == ["Flawless", "Easy peeler", "Still chilled"]
   expect tab.is_visible("Not a mark on it") and tab.is_visible("Your best on this trail")
   tab.reload()
   expect tab.texts(css(".best")) == ["100%"]
   expect tab.count(css(".trail:first-child .rosette.won")) == 3
   expect tab.count(css(".rosette.won")) == 3
+}
+
+test "an orange that's never held wins nothing, though it's the trail's best so far" {
+  set_time_limit(5m)
+  tab = open_tab("/")
+  run_down(tab, :goat_track, false)
+  expect tab.is_visible("0% fresh, in 0 mm of coat")
+  expect tab.count(css(".rosette[aria-label$='not won']")) == 3 and ribbons_won(tab).is_empty()
+  expect tab.is_visible(too_bruised) and tab.is_visible("Your best on this trail")
+  tab.click("Choose a trail")
+  expect records(tab) == ["0%", "", ""]
+}
+
+test "an orange that's fresh enough is still advised about its coat, after the last hazard" {
+  set_time_limit(5m)
+  tab = open_tab("/")
+  tab.set_frame_rate(10)
+  tab.click("The Millstream")
+  tab.click("Drop the orange")
+  tab.key_down("space")
+  wait(62s)
+  expect tab.is_visible("Aim for 16 mm or less") and not tab.is_visible(too_bruised)
+  expect tab.texts(css(".readiness:not(.ready)")) == ["67 mm of coat"]
+  wait_for_picnic(tab)
+  expect ribbons_won(tab) == ["Still chilled"] and not tab.is_visible(too_bruised)
 }

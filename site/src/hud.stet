@@ -1,10 +1,10 @@
 // What lies over the slope during a run: the map, the guide's hint, and the gauge of the coat.
 import ./art/colors { ground_color }
 import ./game
-import ./parts { HazardIcon, Section, Swatch }
+import ./parts { HazardIcon, Section, Swatch, TooBruised }
 import ./rules/forecast { Forecast, forecast }
 import ./rules/orange { side_count }
-import ./rules/verdict { easy_peel_limit }
+import ./rules/verdict { easy_peel_limit, is_too_bruised }
 
 live orange = game.run.orange
 live coming = forecast(game.run, game.route)
@@ -85,12 +85,20 @@ view NextHazard(coming: Forecast) {
 
 view HomeStretch() {
   coat = @orange.total_coat()
+  is_ruined = is_too_bruised(@orange)
 
   <div class="forecast">
     <small>"No more hazards"</small>
     <h2>"The picnic"</h2>
-    <p>"Aim for " <strong>"{easy_peel_limit} mm"</strong> " or less"</p>
+    if is_ruined {
+      <TooBruised/>
+    } else {
+      <p>"Aim for " <strong>"{easy_peel_limit} mm"</strong> " or less"</p>
+    }
     <p><Swatch material={:snow}/>"{@orange.total_of(:snow)} mm of snow left"</p>
-    <p class="readiness" class.ready={coat <= easy_peel_limit}>"{coat} mm of coat"</p>
+    // Red or green would be advice too, so a ruined orange's coat is only measured.
+    <p class.readiness={not is_ruined} class.ready={not is_ruined and coat <= easy_peel_limit}>
+      "{coat} mm of coat"
+    </p>
   </div>
 }

@@ -6,7 +6,7 @@ import ./art/section { draw_section, extent }
 import ./rules/material { Blow, Material }
 import ./rules/orange { Orange }
 import ./rules/stretch { HazardKind }
-import ./rules/verdict { Ribbon }
+import ./rules/verdict { Ribbon, freshness_for_ribbons }
 
 const pixels_per_unit = 3.0
 
@@ -46,6 +46,10 @@ pub view HazardIcon(kind: HazardKind) {
     :brambles => <Icon name={icons.asterisk}/>
     :gulls => <Icon name={icons.bird}/>
   }
+}
+
+pub view TooBruised() {
+  <p class="too-bruised">"Too bruised for ribbons: they need {freshness_for_ribbons}% fresh."</p>
 }
 
 pub view RibbonIcon(ribbon: Ribbon, is_won: Bool) {

@@ -5,6 +5,7 @@ import ./run { Knock }
 import ./stretch { Hazard }
 
 pub const easy_peel_limit = 16
+pub const freshness_for_ribbons = 55
 
 pub table Ribbon | title: Str      | goal: Str {
   flawless       | "Flawless"      | "No bruises"
@@ -12,17 +13,33 @@ pub table Ribbon | title: Str      | goal: Str {
   chilled        | "Still chilled" | "Some snow left"
 }
 
+pub fn is_too_bruised(orange: Orange) -> Bool {
+  claim result == (100 - orange.sides.sum(side => side.bruise) < 55)
+
+  orange.freshness() < freshness_for_ribbons
+}
+
 pub fn Ribbon.is_won_by(self, orange: Orange) -> Bool {
+  spec is_fresh_enough = 100 - orange.sides.sum(side => side.bruise) >= 55
+
   claim if self == :flawless {
-    result == (every side in orange.sides { side.bruise == 0 })
+    result == (is_fresh_enough and every side in orange.sides { side.bruise == 0 })
   }
 
-  claim if self == :easy_peeler { result == (orange.sides.sum(side => side.stack.size) <= 16) }
+  claim if self == :easy_peeler {
+    result == (is_fresh_enough and orange.sides.sum(side => side.stack.size) <= 16)
+  }
 
   claim if self == :chilled {
-    result == (any side in orange.sides { side.stack.has(:snow) })
+    result == (is_fresh_enough and any side in orange.sides { side.stack.has(:snow) })
   }
 
+  // The picnic never gives a prize to an orange that it calls ruined.
+  claim if result {
+    headline(orange.freshness()) is not "Best for juice" | "Marmalade"
+  }
+
+  if is_too_bruised(orange) { return false }
   match self {
     :flawless => orange.freshness() == 100
     :easy_peeler => orange.total_coat() <= easy_peel_limit
