@@ -25,9 +25,21 @@ h1 { margin: 0.1rem 0; font-size: clamp(1.5rem, 3vw, 2.1rem) }
 .totals { font-size: 1.1rem; font-weight: 700; color: var(--primary-text) }
 
 .ribbons { display: grid; flex: 0 1 22rem; grid-template-columns: repeat(3, 1fr); gap: 0.3rem }
-.ribbons li { display: grid; place-content: start center; justify-items: center; text-align: center; line-height: 1.2 }
+.ribbons li { position: relative; display: grid; place-content: start center; justify-items: center; text-align: center; line-height: 1.2 }
 .ribbons li:not(.won) { color: var(--muted-foreground) }
 .ribbons :global(.rosette) { margin-bottom: 0.3rem; font-size: 1.5rem }
+
+.new {
+  position: absolute;
+  top: -0.3rem;
+  left: calc(50% + 0.6rem);
+  padding: 0.1rem 0.4rem;
+  border-radius: 1rem;
+  background: var(--good);
+  color: white;
+  font-size: 0.75rem;
+  font-weight: 700;
+}
 
 .cutaway { display: grid; grid-template-columns: 2fr minmax(0, 3fr); align-items: center; gap: 1.2rem }
 .cutaway :global(canvas) { width: 100%; max-width: 21rem; justify-self: center }

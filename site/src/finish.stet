@@ -24,7 +24,11 @@ pub view Finish() {
         </hgroup>
         <ul class="ribbons">
           for ribbon in Ribbon.all {
-            <Award ribbon={ribbon} is_won={ribbon.is_won_by(orange)}/>
+            <Award
+              ribbon={ribbon}
+              is_won={ribbon.is_won_by(orange)}
+              is_new={game.gains.ribbons.has(ribbon)}
+            />
           }
         </ul>
       </header>
@@ -43,16 +47,17 @@ pub view Finish() {
           "Roll again"
         </button>
         <button on.click={game.choose(game.trail)}>"Choose a trail"</button>
-        if game.is_new_best { <p class="new-best">"Your best on this trail"</p> }
+        if game.gains.is_best { <p class="new-best">"Your best on this trail"</p> }
       </footer>
     </section>
   </div>
 }
 
-view Award(ribbon: Ribbon, is_won: Bool) {
+view Award(ribbon: Ribbon, is_won: Bool, is_new: Bool) {
   <li class.won={is_won}>
     <RibbonIcon ribbon={ribbon} is_won={is_won}/>
     <strong>{ribbon.title}</strong>
+    if is_new { <span class="new">"New"</span> }
     <small>{ribbon.goal}</small>
   </li>
 }

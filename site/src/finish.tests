@@ -24,6 +24,11 @@ fn run_down(tab: BrowserTab, trail: Trail, is_held: Bool) {
 
 fn ribbons_won(tab: BrowserTab) -> List<Text> { tab.texts(css(".ribbons li.won strong")) }
 
+fn ribbons_marked_new(tab: BrowserTab) -> List<Text> {
+  expect tab.texts(css(".new")).all(mark => mark == "New")
+  tab.texts(css(".ribbons li:has(.new) strong"))
+}
+
 // The freshness and the won ribbons that the title shows for each trail.
 fn records(tab: BrowserTab) -> List<Text> {
   List.filled_by(3, index => {
@@ -163,6 +168,7 @@ test "doing what the guide says wins the ribbons, which are still there after a 
   }
 
   expect ribbons_won(tab) == ["Flawless", "Easy peeler", "Still chilled"]
+  expect ribbons_marked_new(tab) == ribbons_won(tab)
   expect tab.is_visible("Not a mark on it") and tab.is_visible("Your best on this trail")
   tab.reload()
   expect tab.texts(css(".best")) == ["100%"]
@@ -193,4 +199,74 @@ test "an orange that's fresh enough is still advised about its coat, after the l
   expect tab.texts(css(".readiness:not(.ready)")) == ["67 mm of coat"]
   wait_for_picnic(tab)
   expect ribbons_won(tab) == ["Still chilled"] and not tab.is_visible(too_bruised)
+}
+
+test "a first ribbon is new and a first finish is the best, but not the second time" {
+  set_time_limit(5m)
+  tab = open_tab("/")
+  run_down(tab, :millstream, true)
+  expect tab.is_visible("74% fresh, in 67 mm of coat") and ribbons_won(tab) == ["Still chilled"]
+  expect ribbons_marked_new(tab) == ["Still chilled"] and tab.is_visible("Your best on this trail")
+
+  tab.click("Choose a trail")
+  run_down(tab, :millstream, true)
+  expect tab.is_visible("74% fresh, in 67 mm of coat") and ribbons_won(tab) == ["Still chilled"]
+  expect ribbons_marked_new(tab).is_empty() and not tab.is_visible("Your best on this trail")
+}
+
+test "a worse run adds its ribbon to a Flawless, and takes nothing from any trail" {
+  set_time_limit(5m)
+  tab = open_tab("/")
+  millstream = `"millstream":{"ribbons":["flawless"],"freshness":100}`
+  north_face = `"north_face":{"ribbons":["easy_peeler"],"freshness":61}`
+  tab.store(:local, "logbook", `{"bests":{` + millstream + "," + north_face + "}}")
+  run_down(tab, :millstream, true)
+  expect ribbons_won(tab) == ["Still chilled"] and ribbons_marked_new(tab) == ["Still chilled"]
+  expect not tab.is_visible("Your best on this trail")
+
+  expected: List<Text> = ["", "100%, Flawless, Still chilled", "61%, Easy peeler"]
+  tab.click("Choose a trail")
+  expect records(tab) == expected
+  tab.reload()
+  expect records(tab) == expected
+}
+
+test "a ribbon that was saved at 0%, before ribbons needed freshness, is kept" {
+  set_time_limit(5m)
+  tab = open_tab("/")
+  tab.store(:local, "logbook", `{"bests":{"millstream":{"ribbons":["easy_peeler"],"freshness":0}}}`)
+  tab.reload()
+  expect records(tab) == ["", "0%, Easy peeler", ""]
+  run_down(tab, :millstream, true)
+  tab.click("Choose a trail")
+  expect records(tab) == ["", "74%, Easy peeler, Still chilled", ""]
+}
+
+test "what another tab saves during a run is kept, even if this one hasn't heard of it" {
+  set_time_limit(5m)
+  tab = open_tab("/")
+  tab.set_frame_rate(10)
+  tab.click("The Millstream")
+  tab.click("Drop the orange")
+  tab.key_down("space")
+  wait(55s)
+  theirs = `{"bests":{"millstream":{"ribbons":["chilled","easy_peeler"],"freshness":60}}}`
+  tab.store(:local, "logbook", theirs, is_heard: false)
+  wait_for_picnic(tab)
+  expect ribbons_marked_new(tab).is_empty() and tab.is_visible("Your best on this trail")
+  tab.reload()
+  expect records(tab) == ["", "74%, Easy peeler, Still chilled", ""]
+}
+
+test "one damaged entry empties the logbook, and the next finish puts its text aside" {
+  set_time_limit(5m)
+  tab = open_tab("/")
+  sound = `"north_face":{"ribbons":["chilled"],"freshness":72}`
+  damaged = `{"bests":{` + sound + `,"millstream":{"ribbons":[],"freshness":720}}}`
+  tab.store(:local, "logbook", damaged)
+  tab.reload()
+  expect records(tab) == ["", "", ""] and tab.stored(:local, "logbook") == damaged
+  run_down(tab, :goat_track, false)
+  tab.click("Choose a trail")
+  expect records(tab) == ["0%", "", ""] and tab.stored(:local, "logbook.unread") == damaged
 }

@@ -3,7 +3,7 @@ import storage
 import ./art/effects { Effects }
 import ./art/paint { mix }
 import ./rules/body { Body, step_seconds }
-import ./rules/logbook { Logbook, Result }
+import ./rules/logbook { Gains, Logbook, Result }
 import ./rules/run { Run }
 import ./rules/trails { Trail }
 import ./sound
@@ -23,7 +23,7 @@ pub var effects = Effects()
 
 live saved = storage.slot("logbook", Logbook {})
 pub live logbook = @saved.value
-pub var is_new_best = false
+pub var gains = Gains {}
 
 var grips = Set<Grip>()
 pub live is_held = not @grips.is_empty()
@@ -107,7 +107,7 @@ fn step() {
 
 fn cross_the_line() {
   (finished, outcome) = (@trail, Result.of(@run.orange))
-  @is_new_best = @saved.change(book => book.enter(finished, outcome))
+  @gains = @saved.change(book => book.enter(finished, outcome))
   sound.play_fanfare(outcome.ribbons.size)
 }
 

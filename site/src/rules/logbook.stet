@@ -1,4 +1,4 @@
-// The best run on each trail.
+// The ribbons won on each trail, and the highest freshness there.
 import json { Json }
 import ./orange { Orange }
 import ./trails { Trail }
@@ -6,8 +6,10 @@ import ./verdict { Ribbon, ribbons_won_by }
 
 pub type Percent = Int where 0 <= it <= 100
 
+// What one run came to, or all of a trail's runs together. A saved one may have a ribbon with any
+// freshness, since ribbons once needed none.
 pub type Result { pub readonly ribbons: List<Ribbon>, pub readonly freshness: Percent }
-  // Runs are ranked by how many ribbons they list, so none may be there twice.
+  // No ribbon is listed twice.
   claim @ribbons.size == Ribbon.all.count(ribbon => @ribbons.has(ribbon))
 
 pub Result is Json
@@ -19,10 +21,15 @@ pub fn Result.of(orange: Orange) -> Result {
   Result { ribbons: ribbons_won_by(orange), freshness: orange.freshness() }
 }
 
-// Ribbons count first, and freshness settles a tie.
-fn Result.beats(self, other: Result) -> Bool {
-  (@ribbons.size, @freshness) > (other.ribbons.size, other.freshness)
+fn Result.joined_with(self, other: Result) -> Result {
+  Result {
+    ribbons: Ribbon.all.filter(ribbon => @ribbons.has(ribbon) or other.ribbons.has(ribbon)),
+    freshness: max(@freshness, other.freshness),
+  }
 }
+
+// What a run added to its trail's record.
+pub data Gains { ribbons: List<Ribbon> = [], is_best: Bool = false }
 
 // The keys are the trails' names in the code.
 pub data Logbook { bests: Map<Text, Result> = Map() }
@@ -30,32 +37,61 @@ pub Logbook is Json
 
 pub fn Logbook.best_on(self, trail: Trail) -> Result? { @bests.get(trail.name) }
 
-// Returns true if this is a new best.
-pub fn Logbook.enter(edit self, trail: Trail, run: Result) -> Bool {
-  // A first run is a best, and so is one with more ribbons, or as many and more freshness.
-  claim result == match old @bests.get(trail.name) {
-    some(best) => run.ribbons.size > best.ribbons.size
-      or (run.ribbons.size == best.ribbons.size and run.freshness > best.freshness)
-    none => true
+spec fn Logbook.has_ribbon(self, name: Str, ribbon: Ribbon) -> Bool {
+  @bests.get(name) is some(best) and best.ribbons.has(ribbon)
+}
+
+pub fn Logbook.enter(edit self, trail: Trail, run: Result) -> Gains {
+  // The trail has the ribbons that it had and those that this run won, and no others.
+  claim every ribbon: Ribbon {
+    @has_ribbon(trail.name, ribbon)
+      == ((old self).has_ribbon(trail.name, ribbon) or run.ribbons.has(ribbon))
+  }
+
+  // Its freshness is the highest so far, with or without ribbons.
+  claim @bests.get(trail.name) is some(after) and match old @bests.get(trail.name) {
+    some(before) => after.freshness == max(before.freshness, run.freshness)
+    none => after.freshness == run.freshness
   }
 
   claim every name: Text {
     name == trail.name or @bests.get(name) == old @bests.get(name)
   }
 
-  claim if result { @bests.get(trail.name) == run } else { identical(self, old self) }
+  // A ribbon is new if this run won it and the trail didn't have it.
+  claim every ribbon: Ribbon {
+    result.ribbons.has(ribbon)
+      == (run.ribbons.has(ribbon) and not (old self).has_ribbon(trail.name, ribbon))
+  }
 
-  // No run takes a ribbon off any trail's count.
+  // A first run is a best, and so is a strictly fresher one.
+  claim result.is_best == match old @bests.get(trail.name) {
+    some(before) => run.freshness > before.freshness
+    none => true
+  }
+
+  claim if result.ribbons.is_empty() and not result.is_best { identical(self, old self) }
+
+  // No run takes a ribbon from any trail, or lowers its freshness.
   claim every name, before in old @bests {
-    @bests.get(name) is some(after) and after.ribbons.size >= before.ribbons.size
+    @bests.get(name) is some(after)
+      and after.freshness >= before.freshness
+      and every ribbon in before.ribbons { after.ribbons.has(ribbon) }
   }
 
-  // Whatever was saved before, a player who wins every ribbon is shown them all.
-  claim if every ribbon: Ribbon { run.ribbons.has(ribbon) } {
-    @bests.get(trail.name) is some(best) and every ribbon: Ribbon { best.ribbons.has(ribbon) }
+  // Whatever was saved before, a player is shown every ribbon that they've just won.
+  claim @best_on(trail) is some(best) and every ribbon in run.ribbons { best.ribbons.has(ribbon) }
+
+  best = @best_on(trail) else {
+    @bests[trail.name] = run
+    return Gains { ribbons: run.ribbons, is_best: true }
   }
 
-  if @best_on(trail) is some(best) and not run.beats(best) { return false }
-  @bests[trail.name] = run
-  true
+  gains = Gains {
+    ribbons: run.ribbons.filter(ribbon => not best.ribbons.has(ribbon)),
+    is_best: run.freshness > best.freshness,
+  }
+
+  if gains.is_best or not gains.ribbons.is_empty() { @bests[trail.name] = best.joined_with(run) }
+  gains
 }
