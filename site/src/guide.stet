@@ -3,7 +3,7 @@ import fields
 import extra/data_table
 import widgets/dialog
 import ./keys { key_down }
-import ./parts { RibbonEmblem, Swatch }
+import ./parts { RibbonEmblem, Swatch, ribbon_terms }
 import ./rules/material { BlowKind, Material, shielding }
 import ./rules/side { capacity, peel_protection }
 import ./rules/verdict { Ribbon }
@@ -34,7 +34,8 @@ pub view Guide(on.close) {
         <li>"Rolling through water washes off anything but baked mud."</li>
       </ul>
       <p>
-        "Freshness on your best run is shown beside each trail, with its ribbons from the picnic:"
+        "The highest freshness of any finished run is shown beside each trail, with every ribbon "
+        "won there, even on different runs. {ribbon_terms}"
       </p>
       <ul class="ribbons">
         for ribbon in Ribbon.all {

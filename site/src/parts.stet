@@ -10,6 +10,8 @@ import ./rules/verdict { Ribbon, freshness_for_ribbons }
 
 const pixels_per_unit = 3.0
 
+pub const ribbon_terms = "A ribbon needs at least {freshness_for_ribbons}% fresh, and once won, it's kept."
+
 pub view Section(orange: Orange, blow: Blow?, label: Str) {
   var pen: CanvasRenderingContext2D? = none
 
@@ -56,7 +58,7 @@ pub view RibbonIcon(ribbon: Ribbon, is_won: Bool) {
   <span
     class="rosette rosette-{ribbon.name}"
     class.won={is_won}
-    data-tip="{ribbon.title}: {ribbon.goal}"
+    data-tip="{ribbon.title}: {ribbon.goal}. {ribbon_terms}"
     role="img"
     aria-label="{ribbon.title}: {if is_won { "won" } else { "not won" }}"
   >

@@ -43,8 +43,10 @@ view TrailChoice(trail: Trail) {
       on.change={game.choose(trail)}
     />
     <span class="name"><strong>{trail.title}</strong><small>{trail.blurb}</small></span>
-    if best is some(run) {
-      <span class="best" data-tip="Freshness on your best run">"{run.freshness}%"</span>
+    if best is some(record) {
+      <span class="best" data-tip="The highest freshness of any finished run">
+        "{record.freshness}%"
+      </span>
     }
     <span class="rosettes">
       for ribbon in Ribbon.all {

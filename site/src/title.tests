@@ -40,7 +40,9 @@ test "the keyboard alone can find out what the marks beside a trail mean" {
   tab = open_tab("/")
   tab.press("tab")
   tab.press("enter")
-  expect tab.has_text(css("dialog"), "Easy peeler") and tab.has_text(css("dialog"), "best run")
+  expect tab.has_text(css("dialog"), "Easy peeler")
+  expect tab.has_text(css("dialog"), "The highest freshness of any finished run")
+  expect tab.has_text(css("dialog"), "needs at least 55% fresh, and once won, it's kept")
 }
 
 test "whatever a tooltip says, the guide says too" {
@@ -54,7 +56,9 @@ test "whatever a tooltip says, the guide says too" {
   // There are no others, apart from the same ribbons on the other two trails.
   expect tab.count(css("[data-tip]")) == tips.size + 2 * rosettes.size
   tab.click("How to play")
-  for tip in tips { expect tab.has_text(css("dialog"), tip) }
+  for tip in tips {
+    for sentence in tip.split_text(". ") { expect tab.has_text(css("dialog"), sentence) }
+  }
 }
 
 test "a saved run that has one ribbon four times counts as damaged" {
@@ -73,7 +77,9 @@ test "each trail shows its own best, and a damaged logbook counts as an empty on
   expect tab.attribute(css(".rosette.won"), "aria-label") == "Still chilled: won"
   tab.hover(css(".rosette.won"))
   wait(1s)
-  expect tab.is_visible("Still chilled: Some snow left")
+  expect tab.is_visible(
+    "Still chilled: Some snow left. A ribbon needs at least 55% fresh, and once won, it's kept."
+  )
 
   tab.store(:local, "logbook", `{"bests":{"millstream":{"ribbons":[],"freshness":720}}}`)
   tab.reload()
