@@ -75,3 +75,16 @@ footer { display: flex; flex-wrap: wrap; align-items: center; gap: 0.6rem }
 @media (max-width: 640px), (max-height: 700px) {
   footer { position: sticky; bottom: -0.75rem; margin-block: -0.6rem; padding-block: 0.6rem; background: var(--paper) }
 }
+
+/* A large window keeps its left 40% for the picnic, where stage.stet points the camera. The panel
+   is set closer there, so that it still fits when every side's layers take two lines. */
+@media (min-width: 1280px) and (min-height: 800px) {
+  .backdrop { padding-left: calc(40% + 0.75rem) }
+  .finish { gap: 0.7rem; padding: 1.2rem }
+  header { flex-wrap: nowrap }
+  h1 { font-size: 1.6rem }
+  .ribbons { flex: 0 0 20rem; font-size: 0.95rem }
+  .cutaway { grid-template-columns: minmax(0, 1fr) minmax(30rem, 60%); gap: 0.7rem }
+  .cutaway :global(table) { font-size: 0.875rem; line-height: 1.25 }
+  .cutaway :global(td) { padding-block: 0.3rem }
+}

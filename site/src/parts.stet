@@ -10,7 +10,8 @@ import ./rules/verdict { Ribbon, freshness_for_ribbons }
 
 const pixels_per_unit = 3.0
 
-pub const ribbon_terms = "A ribbon needs at least {freshness_for_ribbons}% fresh, and once won, it's kept."
+pub const ribbon_terms =
+  "A ribbon needs at least {freshness_for_ribbons}% fresh, and once won, it's kept."
 
 pub view Section(orange: Orange, blow: Blow?, label: Str) {
   var pen: CanvasRenderingContext2D? = none

@@ -2,9 +2,16 @@
 import browser
 import ./art/camera { Camera }
 import ./art/fruit { Mood }
+import ./art/landmarks { picnic_width }
 import ./art/paint { Pen }
 import ./art/scene { Scene, draw_scene }
 import ./game
+
+// The windows in which finish.css puts its panel beside the picnic.
+const large_window = "(min-width: 1280px) and (min-height: 800px)"
+
+// Every orange rolls at least this far past the line before it stops.
+const least_coast = 90.0
 
 pub view Stage() {
   <canvas
@@ -47,7 +54,7 @@ fn fit_to_window(canvas: HTMLCanvasElement) {
 fn draw(pen: Pen, width: F64, height: F64, seconds: F64) {
   body = game.shown_body()
   camera = Camera.on(body.x, game.eye_level + shake(seconds), width, height)
-  draw_scene(pen, camera, Scene {
+  draw_scene(pen, with_picnic_in_view(camera, body.x), Scene {
     route: game.route,
     run: game.run,
     effects: game.effects,
@@ -55,6 +62,14 @@ fn draw(pen: Pen, width: F64, height: F64, seconds: F64) {
     mood: mood(),
     seconds,
   })
+}
+
+// The camera moves as the orange coasts, so it's in place by the time that the panel shows.
+fn with_picnic_in_view(camera: Camera, x: F64) -> Camera {
+  line = game.route.length
+  if x <= line or not Window.matches_media(large_window) { return camera }
+
+  camera.making_room(line - 30.0, line + picnic_width + 10.0, min((x - line) / least_coast, 1.0))
 }
 
 fn shake(seconds: F64) -> F64 {

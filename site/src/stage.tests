@@ -1,6 +1,7 @@
 import test_tabs { BrowserTab, TestColor, becomes_true, css, wait }
 import ./app { start_rolling }
 import ./hud { color_in_section }
+import ./rules/trails { Trail, play }
 
 with test_tabs
 
@@ -86,4 +87,15 @@ test "the side that's seen on the ground is the one that gathers, and bruises tu
       expect is_muddy(color_toward(tab, y, degrees, 26.0 + 6.5 * 2.2)) == (depths[side] >= 8)
     }
   }
+}
+
+test "however a trail is played, the camera has made room by the time that the orange stops" (
+  spells: List<u8>,
+) {
+  route = each(Trail.all).route()
+  var run = play(route, spells, (_, _, _) => {})
+  while run.body.speed >= 8.0 { _ = run.step(route, false) }
+
+  // The nearer picnicker's feet are 189 units past the line.
+  expect least_coast <= run.body.x - route.length < 189.0
 }

@@ -7,6 +7,9 @@ import ./colors { ink }
 import ./paint { Pen, disc, line, oval, placed, shape, stroke }
 import ./scenery { draw_palm }
 
+// From the line, where the blanket begins, to the far edge of the parasol.
+pub const picnic_width = 520.0
+
 // The balloon rises once it's lighter by an orange, `seconds` ago.
 pub fn draw_summit(pen: Pen, camera: Camera, seconds: F64) {
   if not camera.sees(0.0, 300.0) { return }
