@@ -76,6 +76,24 @@ footer { display: flex; flex-wrap: wrap; align-items: center; gap: 0.6rem }
   footer { position: sticky; bottom: -0.75rem; margin-block: -0.6rem; padding-block: 0.6rem; background: var(--paper) }
 }
 
+/* In a short window, the picture has a column to itself, and stays put while the rest scrolls. */
+@media (max-height: 600px) and (orientation: landscape) {
+  .finish { grid-template-columns: auto minmax(0, 1fr); gap: 0.6rem 1rem; padding: 0.9rem }
+  .cutaway { display: contents }
+
+  .cutaway :global(canvas) {
+    position: sticky;
+    top: 0.9rem;
+    grid-area: 1 / 1 / span 3;
+    align-self: start;
+    width: min(100dvh - 6rem, 34vw);
+  }
+
+  header { gap: 0.6rem }
+  .ribbons { flex-grow: 1 }
+  footer { grid-column: 1 / -1; margin-top: 0 }
+}
+
 /* A large window keeps its left 40% for the picnic, where stage.stet points the camera. The panel
    is set closer there, so that it still fits when every side's layers take two lines. */
 @media (min-width: 1280px) and (min-height: 800px) {

@@ -343,3 +343,40 @@ test "the panel still fits beside the picnic when the orange has dozens of layer
   expect tab.count(css(".layers li")) >= 32
   expect_picnic_beside_panel(tab, 1280, 800)
 }
+
+// Whether all of a box is on the screen, and clear of the strip that has the buttons.
+fn is_above_buttons(tab: BrowserTab, box: BoundingBox, width: Int) -> Bool {
+  is_inside(box, width, tab.bounding_box(css("footer")).y.ceil().to_int_clamped())
+}
+
+test "a phone on its side shows the whole cutaway and the buttons, and scrolls to the rest" {
+  set_time_limit(5m)
+  (trail, is_held, hazards) = each((Trail.goat_track, false, 5), (Trail.millstream, true, 6))
+  tab = open_tab("/")
+  tab.resize(800, 370)
+  run_down(tab, trail, is_held)
+
+  for (width, height) in [(800, 370), (640, 320)] {
+    tab.resize(width, height)
+    wait(1s)
+    expect not tab.overflows_horizontally(css(".backdrop"))
+
+    var seen = Set<Int>()
+    for _ in 0..30 {
+      picture = tab.bounding_box(css(".section"))
+      expect is_above_buttons(tab, picture, width) and picture.height >= 200.0
+      for button in ["Roll again", "Choose a trail"] {
+        expect is_inside(tab.bounding_box(button), width, height)
+      }
+
+      for index, box in tab.bounding_boxes(css("tbody tr, .encounters li")) {
+        if is_above_buttons(tab, box, width) and not box.overlaps(picture) { seen.add(index) }
+      }
+
+      tab.scroll_by(css(".section"), 0.0, 40.0)
+    }
+
+    expect seen.size == 8 + hazards
+    tab.scroll_by(css(".section"), 0.0, -2000.0)
+  }
+}
