@@ -14,7 +14,7 @@ to a picnic by the sea. There are three trails, of about a minute each.
 - **The finish shows only this run's ribbons,** and marks with "New" each that the trail didn't
   have. It says "Your best on this trail" just for a trail's first finish, or a strictly fresher one.
 - **A limit: a damaged logbook counts as empty as a whole,** since the page never writes one. Its
-  text stays in the browser's local storage under `logbook`, and the next finish moves it to
+  text stays in the browser's local storage under `logbook` until the next finish moves it to
   `logbook.unread`.
 
 ## Playing
@@ -69,13 +69,22 @@ bare, and that a held orange leaves the ground only at a cliff.
 | An impact bruises only if it exceeds the protection on that side. | A side's protection is the peel's 5, plus the guide's figure for each millimeter as the blow arrives. A blow bruises its side by exactly its force less that, or not at all. Each bruise comes from a landing from a cliff or from an obstacle on the route, so plain bounces never bruise. | The guide's figures. Which side faces a hazard, and whether a rock, a bramble or a gull strikes at all. That a rock strikes just when it's seen to touch, give or take half the fruit's radius, or when the orange rolls too near to hop it. That each cliff, bramble and gull on the three trails strikes once. |
 | Each side's layers are listed exactly in the cutaway. | The list of layers spells out the side's stack, with none missing, moved, empty or split in two. | That the page prints and paints that list. Tests play two trails, one of which ends with all four materials, and read back every row, every swatch and the color of every millimeter. |
 
-It's also proved that the recommended coat is the best against its blow, that freshness is 100 less
-the bruises and stops at 0, and that each ribbon is won just when its goal is met. The logbook takes
-a run just when it's the trail's first, or has more ribbons than the best, or as many and more
-freshness, and it leaves the other trails alone. A run's entry has just the orange's freshness and
-ribbons, each once, and a trail has all three after any run that wins them. The compiler checks that
-only crossing the line and muting save anything. That the page enters the right run under the right
-trail is only tested.
+It's also proved that the recommended coat is the best against its blow, and that freshness is 100
+less the bruises and stops at 0. Of ribbons and the logbook, it's proved that:
+
+- A ribbon is won just when its goal is met at 55% fresh or more, and never by an orange that the
+  picnic calls "Best for juice" or "Marmalade". An orange is too bruised just when it's under 55%.
+- A run's entry has just the orange's freshness and ribbons, each once.
+- After a run is entered, its trail has just the ribbons that it had and those that the run won, and
+  the higher of the two freshnesses. The other trails are as they were. So no run takes a ribbon
+  from any trail, or lowers its freshness.
+- A ribbon counts as new just when the run won it and the trail didn't have it, and a run as the
+  best just when it's the trail's first, or strictly fresher.
+
+The compiler checks that only crossing the line and muting save anything. That the page enters the
+right run under the right trail, and shows what the rules answer, is only tested. A run is added to
+whatever another tab has saved, but a browser has no lock on its storage, so if two tabs finish
+within a few milliseconds, one of those runs may be lost.
 
 The proofs stop at site/src/rules, and say nothing of a call that panics. A saved logbook is checked
 as it's read, and a damaged one counts as empty.
@@ -84,8 +93,8 @@ Tests show that each trail can be run for all three ribbons, that neither always
 holding avoids bruises, and that following the first trail's hints wins it. Others play every trail
 with generated presses, and check the geometry, the forecast, and the events behind the chips and
 sounds. Page tests cover the keys, mouse and touch, holding on through a pause, the shortcuts in each
-dialog, saved runs and phone sizes. The scenery and the hints' words were checked by eye. The sounds
-are played in tests, but nobody has listened to them.
+dialog, old and damaged logbooks, phone sizes, and what's in view at the finish. The scenery and the
+hints' words were checked by eye. The sounds are played in tests, but nobody has listened to them.
 
 ## The code
 
@@ -95,7 +104,8 @@ are played in tests, but nobody has listened to them.
   trails.tests. Keep cliffs far enough apart to land between, or only the last one strikes.
 - rulebook.stet and meetings.stet, in that folder, restate the rules for the claims, and are never
   built. To change an amount above, change both the code and the rulebook, and don't merge them.
-- site/src/art draws on the canvas, and can't change a run.
+- site/src/art draws on the canvas, and can't change a run. Its camera and finish.css divide a large
+  window between the picnic and the panel, so change them together, with the size in stage.stet.
 - The rest of site/src is the page. game.stet has its state, keys.stet its keyboard, and app.stet
   its screens.
 
