@@ -17,6 +17,26 @@ to a picnic by the sea. There are three trails, of about a minute each.
   text stays in the browser's local storage under `logbook` until the next finish moves it to
   `logbook.unread`.
 
+## Going back, and practice
+
+- **A run leaves a mark** at the summit, and each time that the gauge moves on to the next hazard or
+  to the picnic. A mark belongs to what the gauge then names, and holds the whole run. The map shows
+  the marks so far. They last until a new orange is dropped, and aren't saved.
+- **B or "Go back"** goes to the latest mark that's at least 2 seconds behind on the run's clock, or
+  else to the summit. It works in a run, in a pause and at the finish, any number of times. Later
+  marks and blows are forgotten, and the orange waits with "Get ready…".
+- **Going back restores the run exactly.** The same presses then give the same finish.
+- **A run that has gone back is practice, and never changes the logbook.** Its finish marks "Would
+  win" on the ribbons that it earned. What was saved on crossing the line before stays saved.
+- **Going back to the summit drops a new orange,** whose run counts and has no earlier passes. It
+  too waits with "Get ready…". "Try again" at a trail's first hazard goes there.
+- **Passing a hazard in practice** shows its bruising, against the last time that this orange passed
+  it. That lasts three seconds on the run's clock, so a pause keeps it up, and going back clears it.
+- **At any finish, each hazard opens to list its blows,** with the side, the layers that met the
+  blow, their protection, the force and the bruise. They're exactly the blows of the orange that
+  arrived, and add up to the cutaway's bruises. "Try again" goes to a hazard's mark, and "Try the
+  home stretch" to the picnic's.
+
 ## Playing
 
 - **Hold** Space or ↓, or press anywhere, to roll. The side on the ground gathers snow, mud or sand.
