@@ -64,6 +64,14 @@ main :is(th, td) { height: auto; padding: 0.35rem 0.4rem }
   vertical-align: -0.08em;
 }
 
+.mark {
+  display: inline-block;
+  width: 0.7rem;
+  height: 0.5rem;
+  background: var(--ink);
+  clip-path: polygon(50% 0, 100% 100%, 0 100%);
+}
+
 .too-bruised { margin: 0; font-weight: 700; color: var(--bad) }
 
 .rosette {

@@ -3,8 +3,8 @@ import storage
 import ./art/effects { Effects }
 import ./art/paint { mix }
 import ./rules/body { Body, step_seconds }
+import ./rules/descent { Descent }
 import ./rules/logbook { Gains, Logbook, Result }
-import ./rules/run { Run }
 import ./rules/trails { Trail }
 import ./sound
 
@@ -18,7 +18,8 @@ pub type Grip = key(Text) | pointer(Int)
 pub var phase = Phase.choosing
 pub var trail = Trail.goat_track
 pub live route = @trail.route()
-pub var run = Run(Trail.goat_track.route())
+pub var descent = Descent(Trail.goat_track.route())
+pub live run = @descent.run
 pub var effects = Effects()
 
 live saved = storage.slot("logbook", Logbook {})
@@ -40,7 +41,7 @@ pub var eye_level = summit_eye_level
 pub fn choose(chosen: Trail) {
   get_ready.stop()
   @trail = chosen
-  @run = Run(@route)
+  @descent = Descent(@route)
   @effects = Effects()
   @previous_body = @run.body
   @unspent_seconds = 0.0
@@ -96,7 +97,7 @@ pub fn advance(seconds: F64) {
 fn step() {
   had_arrived = @run.has_arrived(@route)
   @previous_body = @run.body
-  for event in @run.step(@route, @is_held) {
+  for event in @descent.step(@route, @is_held) {
     @effects.show(event, @run)
     sound.play_event(event, @run.orange.sides[event.side].depth())
   }

@@ -33,6 +33,9 @@ header { display: flex; gap: 0.5rem; height: 3rem }
 .grounds span { position: relative; flex-basis: 0 }
 .grounds :global(svg) { position: absolute; left: -0.2rem; bottom: 1rem; width: 1rem; height: 1rem }
 
+/* A mark hangs under the trail, so that it shows while the orange is on it. */
+.mark { position: absolute; top: calc(100% + 0.1rem); translate: -50% }
+
 .you {
   position: absolute;
   top: 50%;

@@ -52,7 +52,9 @@ fn gauge_label() -> Text {
 }
 
 view TrailMap() {
-  <div class="map paper" role="img" aria-label="Map of {game.trail.title}">
+  marks = game.descent.marks.size.with_noun("mark", "marks")
+
+  <div class="map paper" role="img" aria-label="Map of {game.trail.title}, with {marks}">
     <div class="grounds">
       for index, span in game.route.spans key index {
         <span
@@ -61,6 +63,9 @@ view TrailMap() {
         >
           if span.stretch.hazard is some(hazard) { <HazardIcon kind={hazard.kind}/> }
         </span>
+      }
+      for index, mark in game.descent.marks key index {
+        <i class="mark" style.left="{percent_along(mark.run.body.x)}%"></i>
       }
       <i class="you" style.left="{percent_along(game.run.body.x)}%"></i>
     </div>

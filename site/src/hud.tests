@@ -89,6 +89,23 @@ test "the map has the trail's five hazards, and the orange moves along it" {
   expect ((you.x + you.width / 2.0 - map.x) / map.width).is_near(2.0 / 19.0, 0.01)
 }
 
+test "the map has a mark at the summit, and gains one where the gauge moves on" {
+  tab = start_rolling()
+  tab.key_down("space")
+  expect tab.count(css(".map .mark")) == 1
+  expect becomes_true(10s, () => tab.count(css(".map .mark")) == 2 or tab.is_visible("Eagle Crag"))
+  expect tab.is_visible("Eagle Crag")
+  expect tab.name_of(css(".map")) == "Map of The Goat Track, with 2 marks"
+
+  // The orange lands a little past the first cliff, which is 2,000 units along a trail of 19,000.
+  wait(2s)
+  map = tab.bounding_box(css(".grounds"))
+  places = tab.bounding_boxes(css(".map .mark"))
+    .map(mark => { (mark.x + mark.width / 2.0 - map.x) / map.width * 19000.0 })
+
+  expect places.size == 2 and places[0].is_near(0.0, 20.0) and 2000.0 < places[1] < 2250.0
+}
+
 test "the gauge and the hint fit a phone" {
   tab = start_rolling()
   (width, height) = each((360, 700), (740, 360))
