@@ -42,6 +42,15 @@ view Buttons() {
   >
     <Icon name={if sound.is_muted { icons.volume_x } else { icons.volume_2 }}/>
   </button>
+  <button
+    class="round paper"
+    aria-label="Go back"
+    on.click={game.go_back()}
+    // A held Enter would press the button over and over, all the way to the summit.
+    on.keydown.enter={if event.repeat { event.prevent_default() }}
+  >
+    <Icon name={icons.rewind}/>
+  </button>
   <button class="round paper" aria-label="Pause" on.click={game.pause()}>
     <Icon name={icons.pause}/>
   </button>

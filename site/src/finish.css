@@ -29,7 +29,7 @@ h1 { margin: 0.1rem 0; font-size: clamp(1.5rem, 3vw, 2.1rem) }
 .ribbons li:not(.won) { color: var(--muted-foreground) }
 .ribbons :global(.rosette) { margin-bottom: 0.3rem; font-size: 1.5rem }
 
-.new {
+.new, .would-win {
   position: absolute;
   top: -0.3rem;
   left: calc(50% + 0.6rem);
@@ -39,6 +39,16 @@ h1 { margin: 0.1rem 0; font-size: clamp(1.5rem, 3vw, 2.1rem) }
   color: white;
   font-size: 0.75rem;
   font-weight: 700;
+}
+
+.would-win {
+  left: 50%;
+  top: -0.6rem;
+  translate: -50%;
+  background: var(--paper);
+  color: var(--ink);
+  outline: 1.5px dashed;
+  white-space: nowrap;
 }
 
 .cutaway { display: grid; grid-template-columns: 2fr minmax(0, 3fr); align-items: center; gap: 1.2rem }
@@ -63,7 +73,8 @@ h1 { margin: 0.1rem 0; font-size: clamp(1.5rem, 3vw, 2.1rem) }
 .encounters .bruising { background: #fde0da; color: #a11d1d }
 
 footer { display: flex; flex-wrap: wrap; align-items: center; gap: 0.6rem }
-.new-best { margin-left: auto; font-weight: 700; color: var(--good) }
+.new-best, .unsaved { margin-left: auto; font-weight: 700 }
+.new-best { color: var(--good) }
 
 @media (max-width: 640px) {
   .ribbons { flex-grow: 1 }

@@ -26,7 +26,8 @@ pub view Finish() {
           for ribbon in Ribbon.all {
             <Award
               ribbon={ribbon}
-              is_won={ribbon.is_won_by(orange)}
+              is_earned={ribbon.is_won_by(orange)}
+              is_practice={game.descent.is_practice}
               is_new={game.gains.ribbons.has(ribbon)}
             />
           }
@@ -47,17 +48,21 @@ pub view Finish() {
           "Roll again"
         </button>
         <button on.click={game.choose(game.trail)}>"Choose a trail"</button>
+        if game.descent.is_practice { <p class="unsaved">"Practice: nothing is saved."</p> }
         if game.gains.is_best { <p class="new-best">"Your best on this trail"</p> }
       </footer>
     </section>
   </div>
 }
 
-view Award(ribbon: Ribbon, is_won: Bool, is_new: Bool) {
+view Award(ribbon: Ribbon, is_earned: Bool, is_practice: Bool, is_new: Bool) {
+  is_won = is_earned and not is_practice
+
   <li class.won={is_won}>
     <RibbonIcon ribbon={ribbon} is_won={is_won}/>
     <strong>{ribbon.title}</strong>
     if is_new { <span class="new">"New"</span> }
+    if is_earned and is_practice { <span class="would-win">"Would win"</span> }
     <small>{ribbon.goal}</small>
   </li>
 }

@@ -9,7 +9,7 @@ with test_tabs
 
 const too_bruised = "Too bruised for ribbons: they need 55% fresh."
 
-fn wait_for_picnic(tab: BrowserTab) { expect becomes_true(40s, () => tab.is_visible("Roll again")) }
+pub fn wait_for_picnic(tab: BrowserTab) { expect becomes_true(40s, () => tab.is_visible("Roll again")) }
 
 // Goes from the title to the finish, with the button held all the way or never.
 fn run_down(tab: BrowserTab, trail: Trail, is_held: Bool) {
@@ -22,15 +22,15 @@ fn run_down(tab: BrowserTab, trail: Trail, is_held: Bool) {
   if is_held { tab.key_up("space") }
 }
 
-fn ribbons_won(tab: BrowserTab) -> List<Text> { tab.texts(css(".ribbons li.won strong")) }
+pub fn ribbons_won(tab: BrowserTab) -> List<Text> { tab.texts(css(".ribbons li.won strong")) }
 
-fn ribbons_marked_new(tab: BrowserTab) -> List<Text> {
+pub fn ribbons_marked_new(tab: BrowserTab) -> List<Text> {
   expect tab.texts(css(".new")).all(mark => mark == "New")
   tab.texts(css(".ribbons li:has(.new) strong"))
 }
 
 // The freshness and the won ribbons that the title shows for each trail.
-fn records(tab: BrowserTab) -> List<Text> {
+pub fn records(tab: BrowserTab) -> List<Text> {
   List.filled_by(3, index => {
     row = ".trail:nth-child({index + 1})"
     won = ["Flawless", "Easy peeler", "Still chilled"].filter(title => {
@@ -271,7 +271,7 @@ test "one damaged entry empties the logbook, and the next finish puts its text a
   expect records(tab) == ["0%", "", ""] and tab.stored(:local, "logbook.unread") == damaged
 }
 
-fn is_inside(box: BoundingBox, width: Int, height: Int) -> Bool {
+pub fn is_inside(box: BoundingBox, width: Int, height: Int) -> Bool {
   is_across = box.x >= 0.0 and box.x + box.width <= F64(width)
   is_across and box.y >= 0.0 and box.y + box.height <= F64(height)
 }

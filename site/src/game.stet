@@ -65,6 +65,18 @@ pub fn resume() {
   get_ready()
 }
 
+pub fn go_back() { go_back_to(@descent.mark_behind()) }
+
+fn go_back_to(mark: Int) {
+  @descent.go_back_to(mark)
+  @effects.go_back_to(@run)
+  @previous_body = @run.body
+  @unspent_seconds = 0.0
+  @eye_level = wanted_eye_level()
+  @phase = :rolling
+  get_ready()
+}
+
 // The orange waits while this runs, so that the player can take hold again before it bounces.
 pub action get_ready() {
   restart if running
@@ -107,15 +119,24 @@ fn step() {
 }
 
 fn cross_the_line() {
+  if @descent.is_practice {
+    @gains = Gains {}
+    sound.play_fanfare(0)
+    return
+  }
+
   (finished, outcome) = (@trail, Result.of(@run.orange))
   @gains = @saved.change(book => book.enter(finished, outcome))
   sound.play_fanfare(outcome.ribbons.size)
 }
 
 fn follow_orange(seconds: F64) {
+  @eye_level = mix(wanted_eye_level(), @eye_level, (-7.0 * seconds).exp())
+}
+
+fn wanted_eye_level() -> F64 {
   body = shown_body()
-  wanted_level = min(@route.level_at(body.x) - 40.0, body.y + 150.0)
-  @eye_level = mix(wanted_level, @eye_level, (-7.0 * seconds).exp())
+  min(@route.level_at(body.x) - 40.0, body.y + 150.0)
 }
 
 pub fn shown_body() -> Body {

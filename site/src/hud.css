@@ -47,7 +47,7 @@ header { display: flex; gap: 0.5rem; height: 3rem }
   translate: -50% -50%;
 }
 
-.guide { justify-self: center }
+.guide { display: grid; justify-content: center }
 
 .hint {
   padding: 0.6rem 1.2rem;
@@ -84,7 +84,8 @@ footer { display: flex; align-items: end; gap: 0.6rem }
 .control.held { background: var(--peel); translate: 0 3px; box-shadow: none }
 .control small { color: inherit }
 
-@media (max-width: 700px) {
+/* A narrow window stacks the parts, unless it's a phone on its side, with no height to spare. */
+@media (max-width: 700px) and (min-height: 501px), (max-width: 500px) {
   header { flex-wrap: wrap; height: auto }
   .freshness { margin-right: auto }
   .map { order: 1; flex-basis: 100%; height: 3rem }

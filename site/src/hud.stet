@@ -2,6 +2,7 @@
 import ./art/colors { ground_color }
 import ./game
 import ./parts { HazardIcon, Section, Swatch, TooBruised }
+import ./practice { Practice }
 import ./rules/forecast { Forecast, forecast }
 import ./rules/orange { side_count }
 import ./rules/verdict { easy_peel_limit, is_too_bruised }
@@ -25,8 +26,11 @@ pub view Hud(children: view()) {
       <TrailMap/>
       children()
     </header>
-    <div class="guide" role="status">
-      if not @hint.is_empty() { <p class="hint paper" key={@hint}>{@hint}</p> }
+    <div>
+      <Practice/>
+      <div class="guide" role="status">
+        if not @hint.is_empty() { <p class="hint paper" key={@hint}>{@hint}</p> }
+      </div>
     </div>
     <footer>
       <section class="gauge paper" aria-label="What's ahead">

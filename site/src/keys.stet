@@ -6,13 +6,14 @@ import ./sound
 
 const hold_keys = [" ", "ArrowDown"]
 
-type Action = pause | restart | mute
+type Action = pause | go_back | restart | mute
 
 const mute = Command { id: Action.mute, label: "Mute", keys: "m" }
 
 const commands_in_run = [
   Command { id: Action.pause, label: "Pause", keys: "p" },
   Command { id: Action.pause, label: "Pause", keys: "escape" },
+  Command { id: Action.go_back, label: "Go back", keys: "b" },
   Command { id: Action.restart, label: "Start over", keys: "r" },
   mute,
 ]
@@ -42,6 +43,7 @@ pub fn key_down(event: KeyEvent) {
   match action {
     :pause => if game.phase == :paused { game.resume() } else { game.pause() }
     :mute => sound.toggle()
+    :go_back => game.go_back()
     :restart => game.start()
   }
 }

@@ -22,10 +22,10 @@ fn screen_of(tab: BrowserTab) -> Screen {
 }
 
 table screen_after(screen: Screen, key: Str) -> Screen {
-  :rolling | "p" or "escape"        => :paused
-  :paused  | "p" or "escape" or "r" => :rolling
-  :guide   | "escape"               => :title
-  _        | _                      => screen
+  :rolling | "p" or "escape"               => :paused
+  :paused  | "p" or "escape" or "r" or "b" => :rolling
+  :guide   | "escape"                      => :title
+  _        | _                             => screen
 }
 
 fn is_muted(tab: BrowserTab) -> Bool { tab.stored(:local, "muted") == "true" }
@@ -35,7 +35,7 @@ test "a shortcut does its one job on every screen, however long it's held, and n
   screen = each(Screen.all)
   tab = open_tab("/")
   tab.set_frame_rate(10)
-  for key in ["p", "escape", "r", "m"] {
+  for key in ["p", "escape", "r", "b", "m"] {
     go_to(tab, screen)
     was_muted = is_muted(tab)
     if key != "escape" { tab.press("ctrl+{key}") }
@@ -49,6 +49,6 @@ test "a shortcut does its one job on every screen, however long it's held, and n
     }
 
     tab.key_up(key)
-    if screen is :rolling | :paused { expect tab.is_visible("In 50 m") == (key == "r") }
+    if screen is :rolling | :paused { expect tab.is_visible("In 50 m") == (key is "r" | "b") }
   }
 }

@@ -10,6 +10,7 @@ pub view Pause() {
       <div class="row">
         <button class="primary" autofocus on.click={game.resume()}>"Carry on"</button>
         <button on.click={game.start()}>"Start over"</button>
+        <button on.click={game.go_back()}>"Go back"</button>
         <button on.click={game.choose(game.trail)}>"Choose a trail"</button>
       </div>
     </div>

@@ -28,6 +28,12 @@ pub type Effects {
 
 pub fn Effects.new() -> Effects { Effects { rng: random.new(1) } }
 
+// Clears the air, and puts back the rocks that lie ahead of `run`.
+pub fn Effects.go_back_to(edit self, run: Run) {
+  @smashed.retain(index => index < run.obstacles_passed)
+  self = Effects { ..Effects(), smashed: @smashed }
+}
+
 pub fn Effects.show(edit self, event: Event, run: Run) {
   direction = run.body.direction_of(event.side)
   radius = run.body.radius_toward(run.orange, direction)

@@ -1,3 +1,4 @@
+import ./body { step_seconds }
 import ./trails { Trail }
 
 // Plays on to the line. The button follows `holds`, over and over, by the run's own clock.
@@ -30,4 +31,40 @@ test "however a trail is played, each hazard and the picnic get one mark, ahead 
     expect mark.run.knocks
       == descent.run.knocks.filter(knock => hazards[..passed].has(knock.hazard))
   }
+}
+
+expect F64(least_steps_back) * step_seconds == 2.0
+
+test "a mark is gone back to once it's just 2 seconds behind, and not a step sooner" {
+  route = Trail.millstream.route()
+  var descent = Descent(route)
+  expect descent.mark_behind() == 0
+  while descent.marks.size < 3 { _ = descent.step(route, true) }
+  for _ in 0..240 {
+    expect descent.mark_behind() == 1
+    _ = descent.step(route, true)
+  }
+
+  expect descent.mark_behind() == 2
+}
+
+test "whatever was tried in between, the same presses from a mark give the same finish" (
+  holds: List<Bool>,
+  detour: List<Bool>,
+  choice: u8,
+) {
+  route = each(Trail.all).route()
+  straight = played(route, holds)
+  index = Int(choice) % straight.marks.size
+
+  var descent = copy straight
+  descent.go_back_to(index)
+  play_on(edit descent, route, detour)
+  descent.go_back_to(index)
+  expect descent.marks == straight.marks[..index + 1]
+  if index == 0 { expect descent == Descent(route) }
+
+  play_on(edit descent, route, holds)
+  expect (descent.run, descent.marks) == (straight.run, straight.marks)
+  expect descent.is_practice == (index > 0) and not straight.is_practice
 }

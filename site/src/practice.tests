@@ -1,0 +1,139 @@
+import test_tabs { BrowserTab, becomes_true, css, open_tab, wait }
+import ./app { start_rolling }
+import ./finish { is_inside, records, ribbons_marked_new, ribbons_won, wait_for_picnic }
+
+with test_tabs
+
+// What the gauge names, the freshness, the number of marks, and whether the run is practice.
+fn standing(tab: BrowserTab) -> Text {
+  shown = tab.texts(css(".forecast h2"))
+    + tab.texts(css(".freshness strong"))
+    + ["{tab.count(css(".map .mark"))}"]
+    + tab.texts(css(".practice .tag"))
+  shown.join(", ")
+}
+
+fn hold_down_the_millstream(time: Duration) -> BrowserTab {
+  tab = open_tab("/")
+  tab.set_frame_rate(10)
+  tab.click("The Millstream")
+  tab.click("Drop the orange")
+  tab.key_down("space")
+  wait(time)
+  tab
+}
+
+fn would_win(tab: BrowserTab) -> List<Text> {
+  expect tab.texts(css(".would-win")).all(mark => mark == "Would win")
+  tab.texts(css(".ribbons li:has(.would-win) strong"))
+}
+
+fn expect_practice_finish(tab: BrowserTab) {
+  expect tab.is_visible("Practice: nothing is saved.")
+  expect tab.count(css(".won")) == 0 and tab.count(css(".rosette[aria-label$='not won']")) == 3
+  expect not tab.is_visible("New") and not tab.is_visible("Your best on this trail")
+}
+
+test "B passes over a mark that's under 2 seconds behind, and a practice finish saves nothing" {
+  set_time_limit(5m)
+  tab = hold_down_the_millstream(26s)
+  expect standing(tab) == "The Hedge, 89%, 4"
+  tab.press("b")
+  expect standing(tab) == "The Rapids, 100%, 3, Practice"
+
+  wait(52s)
+  expect standing(tab) == "The picnic, 74%, 7, Practice"
+  wait_for_picnic(tab)
+  expect tab.is_visible("The Millstream, in 65.2 seconds")
+  expect tab.is_visible("74% fresh, in 67 mm of coat") and would_win(tab) == ["Still chilled"]
+  expect_practice_finish(tab)
+  expect tab.stored_keys(:local).is_empty()
+}
+
+test "each press of B goes further back, and from the summit the run counts again" {
+  set_time_limit(5m)
+  tab = hold_down_the_millstream(28s)
+  for expected in [
+    "The Hedge, 89%, 4, Practice",
+    "The Rapids, 100%, 3, Practice",
+    "The Overhang, 100%, 2, Practice",
+    "The Icefall, 100%, 1",
+    "The Icefall, 100%, 1",
+  ] {
+    tab.press("b")
+    expect standing(tab) == expected and tab.is_visible("Get ready…")
+  }
+
+  wait(55s)
+  wait_for_picnic(tab)
+  expect ribbons_won(tab) == ["Still chilled"] and ribbons_marked_new(tab) == ["Still chilled"]
+  expect would_win(tab).is_empty() and not tab.is_visible("Practice: nothing is saved.")
+  tab.reload()
+  expect records(tab) == ["", "74%, Still chilled", ""]
+}
+
+test "B and both buttons go back one mark, where the orange waits and the hold lasts" {
+  set_time_limit(5m)
+  tab = hold_down_the_millstream(14s)
+  match each("key", "button", "enter", "key in a pause", "button in a pause") {
+    "key" => {
+      tab.key_down("b")
+      tab.key_repeat("b")
+    }
+    "button" => tab.click("Go back")
+    "enter" => {
+      tab.focus("Go back")
+      tab.key_down("enter")
+      tab.key_repeat("enter")
+    }
+    "key in a pause" => {
+      tab.press("p")
+      tab.key_down("b")
+      tab.key_repeat("b")
+    }
+    else => {
+      tab.press("p")
+      tab.click(css("dialog button", text: "Go back"))
+    }
+  }
+
+  expect standing(tab) == "The Rapids, 100%, 3, Practice" and not tab.is_visible("Carry on")
+  place = tab.attribute(css(".you"), "style")
+  wait(800ms)
+  expect tab.is_visible("Get ready…") and tab.attribute(css(".you"), "style") == place
+  wait(1s)
+  expect not tab.is_visible("Get ready…") and tab.attribute(css(".you"), "style") != place
+  expect tab.is_visible("Rolling")
+
+  // A button may have the focus, and Space mustn't press it.
+  tab.key_up("space")
+  expect standing(tab) == "The Rapids, 100%, 3, Practice"
+  tab.press("r")
+  expect standing(tab) == "The Icefall, 100%, 1"
+}
+
+test "what was saved on the line stays, if B comes as the orange coasts or at the finish" {
+  set_time_limit(5m)
+  tab = hold_down_the_millstream(64s)
+  expect becomes_true(5s, () => tab.stored(:local, "logbook") is not none)
+  saved = tab.stored(:local, "logbook")
+  if each(true, false) { wait_for_picnic(tab) } else { expect not tab.is_visible("Roll again") }
+  tab.press("b")
+  expect standing(tab) == "The picnic, 74%, 7, Practice"
+  wait_for_picnic(tab)
+  expect_practice_finish(tab)
+  expect tab.stored(:local, "logbook") == saved
+}
+
+test "the three buttons and the word Practice fit a phone" {
+  tab = start_rolling()
+  wait(10s)
+  tab.press("b")
+  (width, height) = each((360, 700), (640, 320))
+  tab.resize(width, height)
+  boxes = tab.bounding_boxes(css(".freshness, .map, .hud button, .tag, .hint, .gauge, .control"))
+  expect boxes.size == 9
+  for at, box in boxes {
+    expect is_inside(box, width, height) and not boxes[..at].any(other => other.overlaps(box))
+  }
+}
