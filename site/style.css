@@ -14,6 +14,8 @@
   --good: #17602c;
   --good-tint: #cdeccf;
   --bad: #c92a2a;
+  --bad-tint: #fde0da;
+  --bad-ink: #a11d1d;
 }
 
 main {

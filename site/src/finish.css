@@ -70,7 +70,7 @@ h1 { margin: 0.1rem 0; font-size: clamp(1.5rem, 3vw, 2.1rem) }
   color: var(--good);
 }
 
-.encounters .bruising { background: #fde0da; color: #a11d1d }
+.encounters .bruising { background: var(--bad-tint); color: var(--bad-ink) }
 
 footer { display: flex; flex-wrap: wrap; align-items: center; gap: 0.6rem }
 .new-best, .unsaved { margin-left: auto; font-weight: 700 }

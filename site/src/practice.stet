@@ -4,5 +4,8 @@ import ./game
 pub view Practice() {
   <div class="practice" role="status">
     if game.descent.is_practice { <p class="tag paper">"Practice"</p> }
+    if game.descent.pass_to_show() is some(pass) {
+      <p class="pass paper" class.bruising={pass.bruise > 0}>{pass.describe()}</p>
+    }
   </div>
 }

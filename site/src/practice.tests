@@ -23,6 +23,13 @@ fn hold_down_the_millstream(time: Duration) -> BrowserTab {
   tab
 }
 
+// Waits for the next hazard to be passed in practice, and returns what's shown of it.
+fn next_pass(tab: BrowserTab) -> Text {
+  expect becomes_true(4s, () => tab.count(css(".pass")) == 0)
+  expect becomes_true(20s, () => tab.count(css(".pass")) == 1)
+  tab.texts(css(".pass"))[0]
+}
+
 fn would_win(tab: BrowserTab) -> List<Text> {
   expect tab.texts(css(".would-win")).all(mark => mark == "Would win")
   tab.texts(css(".ribbons li:has(.would-win) strong"))
@@ -70,6 +77,17 @@ test "each press of B goes further back, and from the summit the run counts agai
   expect would_win(tab).is_empty() and not tab.is_visible("Practice: nothing is saved.")
   tab.reload()
   expect records(tab) == ["", "74%, Still chilled", ""]
+}
+
+test "a hazard that this orange hasn't passed before shows just its bruising, for 3 seconds" {
+  set_time_limit(5m)
+  tab = hold_down_the_millstream(28s)
+  tab.press("b")
+  expect next_pass(tab) == "The Hedge: −12"
+  wait(2700ms)
+  expect tab.is_visible("The Hedge: −12")
+  wait(500ms)
+  expect not tab.is_visible("The Hedge: −12")
 }
 
 test "B and both buttons go back one mark, where the orange waits and the hold lasts" {
@@ -125,14 +143,17 @@ test "what was saved on the line stays, if B comes as the orange coasts or at th
   expect tab.stored(:local, "logbook") == saved
 }
 
-test "the three buttons and the word Practice fit a phone" {
+test "the buttons, the word Practice, a pass and a hint all fit a phone together" {
+  set_time_limit(5m)
   tab = start_rolling()
+  tab.key_down("space")
   wait(10s)
   tab.press("b")
+  expect next_pass(tab) == "Eagle Crag: unbruised"
   (width, height) = each((360, 700), (640, 320))
   tab.resize(width, height)
-  boxes = tab.bounding_boxes(css(".freshness, .map, .hud button, .tag, .hint, .gauge, .control"))
-  expect boxes.size == 9
+  boxes = tab.bounding_boxes(css(".hud .paper"))
+  expect boxes.size == 10 and tab.has_text(css(".hint"), "Keep holding")
   for at, box in boxes {
     expect is_inside(box, width, height) and not boxes[..at].any(other => other.overlaps(box))
   }

@@ -1,11 +1,13 @@
 import ./body { step_seconds }
 import ./trails { Trail }
 
-// Plays on to the line. The button follows `holds`, over and over, by the run's own clock.
+// The button follows `holds`, over and over, by the run's own clock.
+fn is_held_in(descent: Descent, holds: [Bool]) -> Bool {
+  holds.get(descent.run.steps / 37 % max(holds.size, 1)) else true
+}
+
 fn play_on(edit descent: Descent, route: Route, holds: [Bool]) {
-  while not descent.run.has_arrived(route) {
-    _ = descent.step(route, holds.get(descent.run.steps / 37 % max(holds.size, 1)) else true)
-  }
+  while not descent.run.has_arrived(route) { _ = descent.step(route, is_held_in(descent, holds)) }
 }
 
 fn played(route: Route, holds: [Bool]) -> Descent {
@@ -67,4 +69,47 @@ test "whatever was tried in between, the same presses from a mark give the same 
   play_on(edit descent, route, holds)
   expect (descent.run, descent.marks) == (straight.run, straight.marks)
   expect descent.is_practice == (index > 0) and not straight.is_practice
+}
+
+// Plays on until the gauge has moved on, and returns what's then shown.
+fn pass_next(edit descent: Descent, route: Route, is_held: Bool) -> Text? {
+  marks = descent.marks.size
+  while descent.marks.size == marks { _ = descent.step(route, is_held) }
+  descent.pass_to_show()?.describe()
+}
+
+test "a pass in practice is set against this orange's last, even one that was gone back over" {
+  route = Trail.millstream.route()
+  var descent = Descent(route)
+  for _ in 0..3 { expect pass_next(edit descent, route, true) is none }
+
+  descent.go_back_to(2)
+  expect pass_next(edit descent, route, false) == "The Rapids: −70, was −11"
+  descent.go_back_to(1)
+  expect descent.pass_to_show() is none
+  expect pass_next(edit descent, route, true) == "The Overhang: unbruised, was unbruised"
+  expect pass_next(edit descent, route, true) == "The Rapids: −11, was −70"
+  expect pass_next(edit descent, route, true) == "The Hedge: −12"
+
+  // From the summit it's a new orange, which has never passed the Rapids.
+  descent.go_back_to(0)
+  expect pass_next(edit descent, route, true) is none
+  descent.go_back_to(1)
+  expect pass_next(edit descent, route, true) == "The Overhang: unbruised"
+  expect pass_next(edit descent, route, true) == "The Rapids: −11"
+}
+
+test "however a trail is practiced, each pass is shown for just 3 seconds, the last one too" (
+  holds: List<Bool>,
+) {
+  route = each(Trail.all).route()
+  var descent = played(route, []), steps_shown = Map<Text, Int>()
+  hazards = descent.marks.size - 1
+  descent.go_back_to(1)
+  while not descent.run.has_arrived(route) {
+    _ = descent.step(route, is_held_in(descent, holds))
+    if descent.pass_to_show() is some(pass) { steps_shown.get_or_insert(pass.hazard.name, 0) += 1 }
+  }
+
+  expect steps_shown.values() == List.filled(hazards - 1, 3 * 120)
 }
