@@ -58,19 +58,20 @@ h1 { margin: 0.1rem 0; font-size: clamp(1.5rem, 3vw, 2.1rem) }
 .layers li { white-space: nowrap }
 .hurt { color: var(--bad) }
 
-.encounters { display: flex; flex-wrap: wrap; gap: 0.4rem }
-.encounters strong { display: flex; align-items: center; gap: 0.3rem; font-size: 0.9rem; white-space: nowrap }
-.encounters small { color: inherit }
+/* A hazard's blows open across the row below it, and the hazards beside it stay where they are. */
+.encounters { display: grid; grid: auto-flow dense / repeat(auto-fill, minmax(14rem, 1fr)); gap: 0.4rem }
+.encounters > li { display: contents }
 
-.encounters li {
-  flex: 1 1 auto;
-  padding: 0.4rem 0.6rem;
-  border-radius: 0.6rem;
-  background: var(--good-tint);
-  color: var(--good);
-}
+.encounter { display: flex; border-radius: 0.6rem; background: var(--good-tint); color: var(--good) }
+.encounter.bruising { background: var(--bad-tint); color: var(--bad-ink) }
 
-.encounters .bruising { background: var(--bad-tint); color: var(--bad-ink) }
+.opener { display: grid; flex: 1; justify-content: start; gap: 0; padding: 0.4rem 0.6rem; border-radius: inherit; text-align: start }
+.opener strong { display: flex; align-items: center; gap: 0.3rem; font-size: 0.9rem; white-space: nowrap }
+.opener small { color: inherit }
+
+.blows { grid-column: 1 / -1; min-width: 0; padding-block: 0.3rem 0.5rem }
+.blows > :is(h2, p) { margin: 0 0 0.2rem; font-size: 0.9rem }
+.blows :global(table) { font-size: 0.875rem; line-height: 1.25 }
 
 footer { display: flex; flex-wrap: wrap; align-items: center; gap: 0.6rem }
 .new-best, .unsaved { margin-left: auto; font-weight: 700 }
@@ -82,8 +83,15 @@ footer { display: flex; flex-wrap: wrap; align-items: center; gap: 0.6rem }
   .cutaway :global(canvas) { max-width: 16rem }
 }
 
-/* Where the panel has to scroll, its buttons stay in reach. */
+/* Where the blows have little room, their five columns close up, and never scroll sideways. */
+@media (max-width: 640px), (max-height: 600px) and (orientation: landscape) {
+  .blows :global(:is(th, td)) { padding-inline: 0.25rem; font-size: 0.75rem; white-space: normal }
+  .blows .layers li { white-space: normal }
+}
+
+/* Where the panel has to scroll, its buttons stay in reach, and don't hide what's scrolled to. */
 @media (max-width: 640px), (max-height: 700px) {
+  .backdrop { scroll-padding-bottom: 6rem }
   footer { position: sticky; bottom: -0.75rem; margin-block: -0.6rem; padding-block: 0.6rem; background: var(--paper) }
 }
 

@@ -1,12 +1,13 @@
 // The picnic's verdict, with the cutaway of the orange as it arrived.
+import browser
 import fields
 import icons { Icon }
 import extra/data_table
 import ./game
 import ./parts { HazardIcon, RibbonIcon, Section, Swatch, TooBruised }
 import ./rules/cutaway { layers_of }
+import ./rules/material { Material }
 import ./rules/orange { Orange }
-import ./rules/side { Side }
 import ./rules/verdict { Encounter, Ribbon, encounters, headline, is_too_bruised }
 
 pub view Finish() {
@@ -67,11 +68,11 @@ view Award(ribbon: Ribbon, is_earned: Bool, is_practice: Bool, is_new: Bool) {
   </li>
 }
 
-data SideRow { index: Int }
-SideRow is fields.Fields
+data Row { index: Int }
+Row is fields.Fields
 
 view SideTable(orange: Orange) {
-  live rows = List.filled_by(orange.sides.size, index => SideRow { index })
+  live rows = List.filled_by(orange.sides.size, index => Row { index })
 
   live columns = [
     data_table.column("side", "Side", sortable: false, has_data: false),
@@ -85,23 +86,19 @@ view SideTable(orange: Orange) {
       side = orange.sides[row.index]
       match field {
         "side" => <strong>"{row.index + 1}"</strong>
-        "layers" => <Layers side={side}/>
-        else => if side.bruise == 0 {
-          <span class="muted">"none"</span>
-        } else {
-          <b class="hurt">"{side.bruise}"</b>
-        }
+        "layers" => <Layers stack={side.stack}/>
+        else => <Bruise points={side.bruise} unhurt="none"/>
       }
     }
   </data_table.Table>
 }
 
-view Layers(side: Side) {
-  if side.stack.is_empty() {
+view Layers(stack: [Material]) {
+  if stack.is_empty() {
     <span class="muted">"bare peel"</span>
   } else {
     <ol class="layers">
-      for index, layer in layers_of(side.stack) key index {
+      for index, layer in layers_of(stack) key index {
         <li><Swatch material={layer.material}/>{layer.describe()}</li>
       }
     </ol>
@@ -109,18 +106,69 @@ view Layers(side: Side) {
 }
 
 view Recap(encounter: Encounter) {
-  hazard = encounter.hazard
+  var is_open = false
 
-  <li class.bruising={encounter.bruise > 0}>
-    <strong><HazardIcon kind={hazard.kind}/>{hazard.name}</strong>
-    <small>
-      if encounter.bruise > 0 {
-        "−{encounter.bruise}, needed more {hazard.kind.blow.best_coat.label}"
-      } else if encounter.blows == 0 {
-        "Cleared"
-      } else {
-        "{encounter.blows.with_noun("blow", "blows")} stopped"
-      }
-    </small>
+  hazard = encounter.hazard
+  bruise = encounter.bruise()
+
+  <li>
+    <div class="encounter" class.bruising={bruise > 0}>
+      <button class="plain opener" aria-expanded={@is_open} on.click={@is_open = not @is_open}>
+        <strong>
+          <HazardIcon kind={hazard.kind}/>
+          {hazard.name}
+          <Icon name={if @is_open { icons.chevron_up } else { icons.chevron_down }}/>
+        </strong>
+        <small>
+          if bruise > 0 {
+            "−{bruise}, needed more {hazard.kind.blow.best_coat.label}"
+          } else if encounter.blows.is_empty() {
+            "Cleared"
+          } else {
+            "{encounter.blows.size.with_noun("blow", "blows")} stopped"
+          }
+        </small>
+      </button>
+    </div>
+    if @is_open {
+      <div class="blows" on.mount={element.scroll_into_view(block: :nearest)}>
+        <h2>{hazard.name}</h2>
+        if encounter.blows.is_empty() {
+          <p>"Cleared"</p>
+        } else {
+          <BlowTable encounter={encounter}/>
+        }
+      </div>
+    }
   </li>
+}
+
+view BlowTable(encounter: Encounter) {
+  live rows = List.filled_by(encounter.blows.size, index => Row { index })
+
+  live columns = [
+    data_table.column("side", "Side", sortable: false, has_data: false),
+    data_table.column("layers", "Layers, from the peel out", sortable: false, has_data: false),
+    data_table.column("protection", "Protection", sortable: false, numeric: true, has_data: false),
+    data_table.column("force", "Force", sortable: false, numeric: true, has_data: false),
+    data_table.column("bruise", "Bruise", sortable: false, numeric: true, has_data: false),
+  ]
+  live table = data_table.table(@rows, row => "{row.index}", @columns)
+
+  <data_table.Table table={@table} label="Blows at {encounter.hazard.name}" cards={false}>
+    view cell(row, field) {
+      blow = encounter.blows[row.index]
+      match field {
+        "side" => <strong>"{blow.side + 1}"</strong>
+        "layers" => <Layers stack={blow.stack}/>
+        "protection" => "{blow.impact.protection}"
+        "force" => "{blow.hazard.force}"
+        else => <Bruise points={blow.impact.bruise} unhurt="stopped"/>
+      }
+    }
+  </data_table.Table>
+}
+
+view Bruise(points: Int, unhurt: Str) {
+  if points == 0 { <span class="muted">{unhurt}</span> } else { <b class="hurt">"{points}"</b> }
 }

@@ -9,10 +9,12 @@ with test_tabs
 
 const too_bruised = "Too bruised for ribbons: they need 55% fresh."
 
-pub fn wait_for_picnic(tab: BrowserTab) { expect becomes_true(40s, () => tab.is_visible("Roll again")) }
+pub fn wait_for_picnic(tab: BrowserTab) {
+  expect becomes_true(40s, () => tab.is_visible("Roll again"))
+}
 
 // Goes from the title to the finish, with the button held all the way or never.
-fn run_down(tab: BrowserTab, trail: Trail, is_held: Bool) {
+pub fn run_down(tab: BrowserTab, trail: Trail, is_held: Bool) {
   tab.set_frame_rate(10)
   tab.click(trail.title)
   tab.click("Drop the orange")
@@ -123,7 +125,7 @@ test "the cutaway tells all four materials apart, and the run is saved under its
   wait(55s)
   wait_for_picnic(tab)
   expect_cutaway_of(tab, expected)
-  expect tab.texts(css(".encounters li"))[..2]
+  expect tab.texts(css(".opener"))[..2]
     == ["The Serac 1 blow stopped", "The Long Drop 1 blow stopped"]
 
   tab.key_up("space")
@@ -342,6 +344,7 @@ test "the panel still fits beside the picnic when the orange has dozens of layer
   wait_for_picnic(tab)
   expect tab.count(css(".layers li")) >= 32
   expect_picnic_beside_panel(tab, 1280, 800)
+  expect_to_reach(tab, ".blows tbody tr", all_blows(tab).sum(blows => blows.size))
 }
 
 // Whether all of a box is on the screen, and clear of the strip that has the buttons.
@@ -369,7 +372,7 @@ test "a phone on its side shows the whole cutaway and the buttons, and scrolls t
         expect is_inside(tab.bounding_box(button), width, height)
       }
 
-      for index, box in tab.bounding_boxes(css("tbody tr, .encounters li")) {
+      for index, box in tab.bounding_boxes(css("tbody tr, .encounter")) {
         if is_above_buttons(tab, box, width) and not box.overlaps(picture) { seen.add(index) }
       }
 
@@ -379,4 +382,97 @@ test "a phone on its side shows the whole cutaway and the buttons, and scrolls t
     expect seen.size == 8 + hazards
     tab.scroll_by(css(".section"), 0.0, -2000.0)
   }
+}
+
+// Opens a hazard, reads each of its blows as a line of text, and closes it again.
+pub fn blows_at(tab: BrowserTab, hazard: Str) -> List<Text> {
+  opener = css(".opener strong", text: hazard)
+  tab.click(opener)
+  expect tab.texts(css(".blows h2")) == [hazard]
+  blows = tab.texts(css(".blows td")).chunks(5).map(cells => cells.join(" | "))
+  expect tab.has_text(css(".blows"), "Cleared") == blows.is_empty()
+  tab.click(opener)
+  expect tab.count(css(".blows")) == 0
+  blows
+}
+
+pub fn all_blows(tab: BrowserTab) -> List<List<Text>> {
+  tab.texts(css(".opener strong")).map(hazard => blows_at(tab, hazard))
+}
+
+pub const held_through_the_rapids: List<Text> = [
+  "6 | 8 mm snow 2 mm baked mud | 21 | 19 | stopped",
+  "8 | 2 mm snow 5 mm baked mud | 27 | 19 | stopped",
+  "5 | 8 mm snow 2 mm baked mud | 21 | 19 | stopped",
+  "6 | 8 mm snow 1 mm baked mud | 17 | 19 | 2",
+  "3 | 9 mm snow 1 mm baked mud | 18 | 19 | 1",
+  "6 | 6 mm snow | 11 | 19 | 8",
+]
+
+pub fn expect_blows_to_add_up(tab: BrowserTab) {
+  listed = all_blows(tab).flat_map(blows => blows)
+  totals = List.filled_by(8, index => {
+    listed
+      .filter(blow => blow.starts_with("{index + 1} |") and not blow.ends_with("stopped"))
+      .sum(blow => blow.cut_last(' ').1?.to_int() else panic("a bruise isn't a number"))
+  })
+
+  expect tab.texts(css(".cutaway td:last-child"))
+    == totals.map(total => if total == 0 { "none" } else { "{total}" })
+}
+
+test "a hazard opens to list its blows, and they add up to the cutaway's bruises" {
+  set_time_limit(5m)
+  tab = open_tab("/")
+  run_down(tab, :millstream, true)
+  expect tab.is_visible("74% fresh, in 67 mm of coat")
+  expect tab.is_visible("The Millstream, in 65.2 seconds")
+  expect blows_at(tab, "The Rapids") == held_through_the_rapids
+  expect_blows_to_add_up(tab)
+
+  // The keyboard opens and closes one too.
+  opener = css(".encounters > li:first-child .opener")
+  tab.focus(opener)
+  tab.press("space")
+  expect tab.attribute(opener, "aria-expanded") == "true"
+  expect tab.texts(css(".blows th"))
+    == ["Side", "Layers, from the peel out", "Protection", "Force", "Bruise"]
+  tab.press("enter")
+  expect tab.attribute(opener, "aria-expanded") == "false" and tab.count(css(".blows")) == 0
+}
+
+// Opens every hazard, and scrolls from top to bottom. Each of `targets` has to come wholly into
+// view.
+fn expect_to_reach(tab: BrowserTab, targets: Str, count: Int) {
+  for hazard in tab.texts(css(".opener strong")) { tab.click(css(".opener strong", text: hazard)) }
+  for (width, height) in [(360, 700), (800, 370), (1280, 800)] {
+    tab.resize(width, height)
+    tab.scroll_by(css(".backdrop"), 0.0, -9000.0)
+    expect not tab.overflows_horizontally(css(".backdrop"))
+
+    var seen = Set<Int>()
+    for _ in 0..30 {
+      (list, picture) = (tab.bounding_box(css(".encounters")), tab.bounding_box(css(".section")))
+      for index, box in tab.bounding_boxes(css(targets)) {
+        expect box.x > list.x - 1.0 and box.x + box.width < list.x + list.width + 1.0
+        is_clear = is_above_buttons(tab, box, width) and not box.overlaps(picture)
+        if is_clear and is_inside(box, width, height) { seen.add(index) }
+      }
+
+      if seen.size == count { break }
+      tab.scroll_by(css(".backdrop"), 0.0, F64(height) / 2.0)
+    }
+
+    expect seen.size == count
+  }
+}
+
+test "a bare orange's blows are all listed, and can be reached in any window" {
+  set_time_limit(5m)
+  tab = open_tab("/")
+  run_down(tab, :goat_track, false)
+  expect blows_at(tab, "The Cornice") == ["7 | bare peel | 5 | 21 | 16"]
+  expect blows_at(tab, "The Scree") == [4, 8, 5, 7].map(side => "{side} | bare peel | 5 | 20 | 15")
+  expect_blows_to_add_up(tab)
+  expect_to_reach(tab, ".blows tbody tr", 1 + 1 + 4 + 5 + 4)
 }

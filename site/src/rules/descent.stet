@@ -3,6 +3,7 @@ import ./forecast { forecast }
 import ./route { Route }
 import ./run { Event, Run }
 import ./stretch { Hazard }
+import ./verdict { Encounter }
 
 // Going back passes over a mark that's less than two seconds behind.
 const least_steps_back = 240
@@ -51,7 +52,7 @@ pub fn Descent.step(edit self, route: Route, is_held: Bool) -> List<Event> {
 }
 
 fn Descent.note_pass(edit self, hazard: Hazard) {
-  bruise = @run.knocks.filter(knock => knock.hazard == hazard).sum(knock => knock.impact.bruise)
+  bruise = Encounter.of(hazard, @run.knocks).bruise()
   earlier_bruise = @last_bruises.get(hazard.name)
   @latest_pass = Pass { hazard, bruise, earlier_bruise, at_step: @run.steps }
   @last_bruises[hazard.name] = bruise

@@ -24,8 +24,9 @@ pub type Change =
 
 pub data Event { side: SideIndex, change: Change }
 
-// A blow from a hazard, which is kept for the report at the picnic.
-pub data Knock { hazard: Hazard, side: SideIndex, impact: Impact }
+// A blow from a hazard, which is kept for the report at the picnic. `stack` is the side's coat as
+// the blow arrived.
+pub data Knock { hazard: Hazard, side: SideIndex, stack: List<Material>, impact: Impact }
 
 pub type Run {
   pub readonly body: Body,
@@ -232,8 +233,9 @@ fn Run.suffer(edit self, hazard: Hazard, side: SideIndex, edit events: List<Even
   claim @knocks.last()?.impact.protection
     == some((old @orange.sides[side]).protection(hazard.kind.blow))
 
+  stack = @orange.sides[side].stack
   impact = @orange.sides[side].strike(hazard.blow())
-  @knocks.push(Knock { hazard, side, impact })
+  @knocks.push(Knock { hazard, side, stack, impact })
   events.push(Event { side, change: :struck(hazard, impact) })
 }
 

@@ -45,8 +45,8 @@ test "each hazard's share of the bruising is reported once" {
   route = each(Trail.all).route()
   run = follow(route, if each(true, false) { [] } else { [-1.0] })
   report = encounters(route, run.knocks)
-  expect report.sum(encounter => encounter.bruise) == run.orange.total_bruise()
-  expect report.sum(encounter => encounter.blows) == run.knocks.size
+  expect report.sum(encounter => encounter.bruise()) == run.orange.total_bruise()
+  expect report.sum(encounter => encounter.blows.size) == run.knocks.size
 }
 
 // Plays a trail with the button held and let go in turn, for each of these counts of steps, over
@@ -73,6 +73,27 @@ test "however a trail is played, each cliff, bramble and gull strikes once" (spe
     placed = (route.cliffs + route.obstacles).count(obstacle => obstacle.hazard == hazard)
     blows = run.knocks.count(knock => knock.hazard == hazard)
     expect placed > 0 and (if hazard.kind == :rocks { blows <= placed } else { blows == placed })
+  }
+}
+
+test "however a trail is played, the report lists every blow in order, with the coat that it met" (
+  spells: List<u8>,
+) {
+  route = each(Trail.all).route()
+  run = play(route, spells, (before, after, events) => {
+    for knock in after.knocks[before.knocks.size..] {
+      // Unless the side also rolled or landed in this step, it was as the last step left it.
+      if events.first_where(event => event.side == knock.side)?.change is some(:struck(_, _)) {
+        expect knock.stack == before.orange.sides[knock.side].stack
+      }
+    }
+  })
+
+  listed = encounters(route, run.knocks).flat_map(encounter => encounter.blows)
+  expect listed == run.knocks
+  for index, side in run.orange.sides {
+    expect listed.filter(knock => knock.side == index).sum(knock => knock.impact.bruise)
+      == side.bruise
   }
 }
 

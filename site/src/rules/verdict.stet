@@ -64,12 +64,15 @@ pub table headline(freshness: Int) -> Str {
 }
 
 // How the orange came through one hazard.
-pub data Encounter { hazard: Hazard, blows: Int, bruise: Int }
+pub data Encounter { hazard: Hazard, blows: List<Knock> }
+
+pub fn Encounter.of(hazard: Hazard, knocks: [Knock]) -> Encounter {
+  Encounter { hazard, blows: knocks.filter(knock => knock.hazard == hazard) }
+}
+
+pub fn Encounter.bruise(self) -> Int { @blows.sum(knock => knock.impact.bruise) }
 
 // Has one for each of the route's hazards, in order, even if the orange cleared it.
 pub fn encounters(route: Route, knocks: [Knock]) -> List<Encounter> {
-  route.spans.filter_map(span => span.stretch.hazard).map(hazard => {
-    suffered = knocks.filter(knock => knock.hazard == hazard)
-    Encounter { hazard, blows: suffered.size, bruise: suffered.sum(knock => knock.impact.bruise) }
-  })
+  route.spans.filter_map(span => span.stretch.hazard).map(hazard => Encounter.of(hazard, knocks))
 }
