@@ -476,3 +476,21 @@ test "a bare orange's blows are all listed, and can be reached in any window" {
   expect_blows_to_add_up(tab)
   expect_to_reach(tab, ".blows tbody tr", 1 + 1 + 4 + 5 + 4)
 }
+
+test "a hazard whose every rock was hopped says so, closed or open" {
+  set_time_limit(5m)
+  tab = open_tab("/")
+  tab.set_frame_rate(10)
+  tab.click("The North Face")
+  tab.click("Drop the orange")
+
+  // A search found these tenths of a second of letting go and holding, in turn, to clear the Teeth.
+  for at, tenths in [185, 2, 4, 2, 2, 1, 5, 2, 2, 2, 350] {
+    if at % 2 == 1 { tab.key_down("space") } else if at > 0 { tab.key_up("space") }
+    wait(100ms * tenths)
+  }
+
+  wait_for_picnic(tab)
+  expect tab.texts(css(".opener"))[2] == "The Teeth Cleared"
+  expect blows_at(tab, "The Teeth").is_empty()
+}
