@@ -58,6 +58,9 @@ h1 { margin: 0.1rem 0; font-size: clamp(1.5rem, 3vw, 2.1rem) }
 .layers li { white-space: nowrap }
 .hurt { color: var(--bad) }
 
+.report { display: grid; grid-template-columns: minmax(0, 1fr); gap: 0.4rem }
+.report > button { justify-self: end }
+
 /* A hazard's blows open across the row below it, and the hazards beside it stay where they are. */
 .encounters { display: grid; grid: auto-flow dense / repeat(auto-fill, minmax(14rem, 1fr)); gap: 0.4rem }
 .encounters > li { display: contents }
@@ -65,9 +68,24 @@ h1 { margin: 0.1rem 0; font-size: clamp(1.5rem, 3vw, 2.1rem) }
 .encounter { display: flex; border-radius: 0.6rem; background: var(--good-tint); color: var(--good) }
 .encounter.bruising { background: var(--bad-tint); color: var(--bad-ink) }
 
-.opener { display: grid; flex: 1; justify-content: start; gap: 0; padding: 0.4rem 0.6rem; border-radius: inherit; text-align: start }
+.opener { display: grid; flex: 1; place-content: start; gap: 0; padding: 0.4rem 0.1rem 0.4rem 0.5rem; border-radius: inherit; text-align: start }
 .opener strong { display: flex; align-items: center; gap: 0.3rem; font-size: 0.9rem; white-space: nowrap }
-.opener small { color: inherit }
+.opener small { color: inherit; font-size: 0.8rem; line-height: 1.25 }
+
+.retry {
+  flex: 0 0 2.7rem;
+  justify-content: center;
+  margin: 0.25rem 0.25rem 0.25rem 0;
+  border-radius: 0.45rem;
+  background: var(--paper);
+  color: var(--ink);
+  font-size: 0.8rem;
+  font-weight: 700;
+  line-height: 1.15;
+  text-align: center;
+}
+
+.retry:hover { background: var(--peel) }
 
 .blows { grid-column: 1 / -1; min-width: 0; padding-block: 0.3rem 0.5rem }
 .blows > :is(h2, p) { margin: 0 0 0.2rem; font-size: 0.9rem }

@@ -38,11 +38,17 @@ pub view Finish() {
         <Section orange={orange} blow={none} label="Cutaway of the orange"/>
         <SideTable orange={orange}/>
       </div>
-      <ul class="encounters" aria-label="Hazards">
-        for index, encounter in encounters(game.route, game.run.knocks) key index {
-          <Recap encounter={encounter}/>
-        }
-      </ul>
+      <div class="report">
+        <ul class="encounters" aria-label="Hazards">
+          for index, encounter in encounters(game.route, game.run.knocks) key index {
+            <Recap encounter={encounter}/>
+          }
+        </ul>
+        <button class="small" on.click={game.try_again(none)}>
+          <Icon name={icons.rewind}/>
+          "Try the home stretch"
+        </button>
+      </div>
       <footer>
         <button class="primary" on.click={game.start()}>
           <Icon name={icons.rotate_ccw}/>
@@ -128,6 +134,13 @@ view Recap(encounter: Encounter) {
             "{encounter.blows.size.with_noun("blow", "blows")} stopped"
           }
         </small>
+      </button>
+      <button
+        class="plain retry"
+        aria-label="Try again: {hazard.name}"
+        on.click={game.try_again(hazard)}
+      >
+        "Try again"
       </button>
     </div>
     if @is_open {

@@ -157,18 +157,23 @@ test "an orange that's never held is bare marmalade, and the next one starts fre
   expect tab.texts(css(".freshness")) == ["100% fresh"] and tab.is_visible("In 50 m")
 }
 
-test "doing what the guide says wins the ribbons, which are still there after a reload" {
-  set_time_limit(10m)
-  tab = start_rolling()
+// Plays on to the finish as the hints say. It looks at them, and calls `watch`, at each `interval`.
+pub fn follow_hints(tab: BrowserTab, interval: Duration, watch: fn()) {
   var is_down = false
   while tab.count(css(".finish")) == 0 {
     should_hold = not tab.texts(css(".hint")).any(hint => hint.contains("Let go"))
     if should_hold and not is_down { tab.key_down("space") }
     if is_down and not should_hold { tab.key_up("space") }
     is_down = should_hold
-    wait(200ms)
+    watch()
+    wait(interval)
   }
+}
 
+test "doing what the guide says wins the ribbons, which are still there after a reload" {
+  set_time_limit(10m)
+  tab = start_rolling()
+  follow_hints(tab, 200ms, () => {})
   expect ribbons_won(tab) == ["Flawless", "Easy peeler", "Still chilled"]
   expect ribbons_marked_new(tab) == ribbons_won(tab)
   expect tab.is_visible("Not a mark on it") and tab.is_visible("Your best on this trail")
@@ -348,7 +353,7 @@ test "the panel still fits beside the picnic when the orange has dozens of layer
 }
 
 // Whether all of a box is on the screen, and clear of the strip that has the buttons.
-fn is_above_buttons(tab: BrowserTab, box: BoundingBox, width: Int) -> Bool {
+pub fn is_above_buttons(tab: BrowserTab, box: BoundingBox, width: Int) -> Bool {
   is_inside(box, width, tab.bounding_box(css("footer")).y.ceil().to_int_clamped())
 }
 
@@ -474,7 +479,9 @@ test "a bare orange's blows are all listed, and can be reached in any window" {
   expect blows_at(tab, "The Cornice") == ["7 | bare peel | 5 | 21 | 16"]
   expect blows_at(tab, "The Scree") == [4, 8, 5, 7].map(side => "{side} | bare peel | 5 | 20 | 15")
   expect_blows_to_add_up(tab)
-  expect_to_reach(tab, ".blows tbody tr", 1 + 1 + 4 + 5 + 4)
+
+  // Beside the blows, there's a button for each of the five hazards, and one for the home stretch.
+  expect_to_reach(tab, ".blows tbody tr, .retry, .report > button", (1 + 1 + 4 + 5 + 4) + 5 + 1)
 }
 
 test "a hazard whose every rock was hopped says so, closed or open" {

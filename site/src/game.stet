@@ -5,6 +5,7 @@ import ./art/paint { mix }
 import ./rules/body { Body, step_seconds }
 import ./rules/descent { Descent }
 import ./rules/logbook { Gains, Logbook, Result }
+import ./rules/stretch { Hazard }
 import ./rules/trails { Trail }
 import ./sound
 
@@ -66,6 +67,11 @@ pub fn resume() {
 }
 
 pub fn go_back() { go_back_to(@descent.mark_behind()) }
+
+// With no hazard, it's the home stretch that's tried again.
+pub fn try_again(hazard: Hazard?) {
+  go_back_to(@descent.mark_for(hazard) else panic("a finished run has left every mark"))
+}
 
 fn go_back_to(mark: Int) {
   @descent.go_back_to(mark)

@@ -1,6 +1,9 @@
 import test_tabs { BrowserTab, becomes_true, css, open_tab, wait }
 import ./app { start_rolling }
-import ./finish { is_inside, records, ribbons_marked_new, ribbons_won, wait_for_picnic }
+import ./finish {
+  all_blows, blows_at, expect_blows_to_add_up, follow_hints, held_through_the_rapids,
+  is_above_buttons, is_inside, run_down, records, ribbons_marked_new, ribbons_won, wait_for_picnic,
+}
 
 with test_tabs
 
@@ -157,4 +160,109 @@ test "the buttons, the word Practice, a pass and a hint all fit a phone together
   for at, box in boxes {
     expect is_inside(box, width, height) and not boxes[..at].any(other => other.overlaps(box))
   }
+}
+
+fn finish_the_millstream() -> BrowserTab {
+  tab = open_tab("/")
+  run_down(tab, :millstream, true)
+  tab
+}
+
+test "trying a hazard again with the same presses gives the same finish, and wins nothing" {
+  set_time_limit(5m)
+  tab = finish_the_millstream()
+  (cutaway, blows) = (tab.texts(css(".cutaway td")), all_blows(tab))
+  tab.click("Try again: The Rapids")
+  expect standing(tab) == "The Rapids, 100%, 3, Practice" and tab.is_visible("Get ready…")
+
+  // Against rocks, a millimeter of snow adds 1 to the peel's 5, so these come to 60 mm.
+  figures = tab.name_of(css(".section")).cut_text(": ").1 else panic("the gauge has no figures")
+  expect figures.split_text(", ").list().sum(figure => figure.to_int() else 0) == 8 * 5 + 60
+
+  tab.key_down("space")
+  expect next_pass(tab) == "The Rapids: −11, was −11"
+  wait(35s)
+  wait_for_picnic(tab)
+  expect tab.is_visible("The Millstream, in 65.2 seconds")
+  expect (tab.texts(css(".cutaway td")), all_blows(tab)) == (cutaway, blows)
+  expect would_win(tab) == ["Still chilled"]
+  expect_practice_finish(tab)
+  tab.click("Choose a trail")
+  expect records(tab) == ["", "74%, Still chilled", ""]
+}
+
+test "a try that's gone back over is compared with the next, and its blows are forgotten" {
+  set_time_limit(5m)
+  tab = finish_the_millstream()
+  tab.click("Try again: The Rapids")
+  expect next_pass(tab) == "The Rapids: −70, was −11"
+  wait(800ms)
+  tab.press("b")
+  tab.key_down("space")
+  expect standing(tab) == "The Rapids, 100%, 3, Practice" and tab.count(css(".pass")) == 0
+  expect next_pass(tab) == "The Rapids: −11, was −70"
+  wait(35s)
+  wait_for_picnic(tab)
+  expect blows_at(tab, "The Rapids") == held_through_the_rapids
+  expect_blows_to_add_up(tab)
+}
+
+test "a perfect practice would win all three ribbons, and leaves the logbook as it was" {
+  set_time_limit(10m)
+  tab = open_tab("/")
+  run_down(tab, :goat_track, true)
+  saved = tab.stored(:local, "logbook")
+  tab.click("Try again: The Scree")
+
+  // Each hint is followed in the frame that it appears in.
+  var passes = List<Text>()
+  follow_hints(tab, 100ms, () => {
+    for pass in tab.texts(css(".pass")) {
+      if not passes.has(pass) { passes.push(pass) }
+    }
+  })
+
+  expect passes[..2] == ["The Scree: unbruised, was unbruised", "The Brambles: unbruised, was −26"]
+  expect tab.is_visible("Not a mark on it")
+  expect would_win(tab) == ["Flawless", "Easy peeler", "Still chilled"]
+  expect_practice_finish(tab)
+  tab.click("Choose a trail")
+  expect records(tab) == ["48%", "", ""] and tab.stored(:local, "logbook") == saved
+  tab.reload()
+  expect records(tab) == ["48%", "", ""]
+}
+
+test "the home stretch can be tried alone, and the next orange counts" {
+  set_time_limit(5m)
+  tab = finish_the_millstream()
+  blows = all_blows(tab)
+  tab.click("Try the home stretch")
+  expect standing(tab) == "The picnic, 74%, 7, Practice"
+  expect becomes_true(15s, () => tab.is_visible("Roll again"))
+  expect tab.is_visible("74% fresh, in 20 mm of coat")
+  expect tab.is_visible("The Millstream, in 65.4 seconds") and all_blows(tab) == blows
+  snow = tab.texts(css(".cutaway li")).filter_map(layer => layer.strip_suffix(" mm snow")?.to_int())
+  expect snow.sum() == 16
+  expect_practice_finish(tab)
+
+  // The word on practice is longer than the one on a best, and mustn't crowd a short window.
+  tab.resize(640, 320)
+  wait(1s)
+  expect is_above_buttons(tab, tab.bounding_box(css(".section")), 640)
+
+  tab.click("Roll again")
+  expect standing(tab) == "The Icefall, 100%, 1"
+}
+
+test "the keyboard can try the first hazard again, which is starting over" {
+  set_time_limit(5m)
+  tab = finish_the_millstream()
+
+  // The cutaway's table and the hazard itself come first.
+  for _ in 0..3 { tab.press("tab") }
+  expect tab.is_focused("Try again: The Icefall")
+  tab.press("space")
+  expect standing(tab) == "The Icefall, 100%, 1" and tab.is_visible("Bouncing")
+  tab.key_down("space")
+  expect tab.is_visible("Rolling")
 }

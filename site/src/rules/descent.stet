@@ -77,6 +77,11 @@ pub fn Descent.mark_behind(self) -> Int {
   @marks.find_last_where(mark => @run.steps - mark.run.steps >= least_steps_back) else 0
 }
 
+// The number of the mark that belongs to a hazard, or with none, to the picnic.
+pub fn Descent.mark_for(self, hazard: Hazard?) -> Int? {
+  @marks.find_where(mark => mark.hazard == hazard)
+}
+
 // Going back to the summit is starting over, so that run counts.
 pub fn Descent.go_back_to(edit self, index: Int) {
   require 0 <= index < @marks.size
