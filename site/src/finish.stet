@@ -116,6 +116,7 @@ view Recap(encounter: Encounter) {
 
   hazard = encounter.hazard
   bruise = encounter.bruise()
+  advice = hazard.advised_coats().map(coat => coat.label).join(" or ")
 
   <li>
     <div class="encounter" class.bruising={bruise > 0}>
@@ -127,7 +128,7 @@ view Recap(encounter: Encounter) {
         </strong>
         <small>
           if bruise > 0 {
-            "−{bruise}, needed more {hazard.kind.blow.best_coat.label}"
+            "−{bruise}, needed more {advice}"
           } else if encounter.blows.is_empty() {
             "Cleared"
           } else {

@@ -48,7 +48,7 @@ table painted(material: Material?) -> (Int, Int, Int) {
   some(:mud)  => (0x5e, 0x3d, 0x29)
   some(:clay) => (0xc0, 0x60, 0x3a)
   some(:sand) => (0xf2, 0xd1, 0x84)
-  none        => (0xd9, 0xe4, 0xe0)
+  none        => (0x66, 0x78, 0x8f)
 }
 
 // Reads a side's listed layers back into a stack, and checks the swatch beside each.

@@ -66,6 +66,7 @@ footer { display: flex; align-items: end; gap: 0.6rem }
 .forecast { display: grid; gap: 0.15rem; width: 11.5rem }
 .forecast small { font-weight: 700; color: var(--muted-foreground) }
 .forecast h2 { display: flex; align-items: center; gap: 0.35rem; font-size: 1.2rem }
+.coat { white-space: nowrap }
 
 .forecast .readiness {
   margin-top: 0.35rem;

@@ -78,7 +78,6 @@ view TrailMap() {
 
 view NextHazard(coming: Forecast) {
   hazard = coming.hazard
-  best_coat = hazard.kind.blow.best_coat
   ready = @orange.sides_ready_for(hazard.blow())
 
   <div class="forecast">
@@ -87,7 +86,13 @@ view NextHazard(coming: Forecast) {
     </small>
     <h2><HazardIcon kind={hazard.kind}/>{hazard.name}</h2>
     <p>"Hits with " <strong>"force {hazard.force}"</strong></p>
-    <p>"Wear " <Swatch material={best_coat}/><strong>{best_coat.label}</strong></p>
+    <p>
+      "Wear "
+      for index, coat in hazard.advised_coats() key index {
+        if index > 0 { " or " }
+        <strong class="coat"><Swatch material={coat}/>{coat.label}</strong>
+      }
+    </p>
     <p class="readiness" class.ready={ready == side_count}>"{ready} of {side_count} sides ready"</p>
   </div>
 }

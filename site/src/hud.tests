@@ -1,5 +1,6 @@
-import test_tabs { BrowserTab, becomes_true, css, wait }
+import test_tabs { BrowserTab, becomes_true, css, open_tab, wait }
 import ./app { start_rolling }
+import ./finish { is_inside, wait_for_picnic }
 
 with test_tabs
 
@@ -129,4 +130,42 @@ test "a side whose protection just matches the force shows as ready" {
 
   tab.press("p")
   expect color_in_section(tab, 1, 146.0) == ready_green
+}
+
+test "only the Sea Cliff is advised a second coat, in the gauge and at the finish" {
+  set_time_limit(5m)
+  tab = open_tab("/")
+  tab.resize(740, 360)
+  tab.set_frame_rate(10)
+  tab.click("The North Face")
+  tab.click("Drop the orange")
+  for (hazard, advice) in [
+    ("The Serac", "Wear snow"),
+    ("The Long Drop", "Wear snow"),
+    ("The Teeth", "Wear baked mud"),
+    ("The Gorse", "Wear sand"),
+    ("The Sea Cliff", "Wear snow or wet mud"),
+    ("The Colony", "Wear sand"),
+  ] {
+    expect becomes_true(20s, () => tab.is_visible(hazard))
+    expect tab.texts(css(".forecast > *"))[3] == advice
+    expect is_inside(tab.bounding_box(css(".gauge")), 740, 360)
+    expect not tab.overflows_horizontally(css(".gauge"))
+  }
+
+  wait_for_picnic(tab)
+  recaps = tab.texts(css(".opener small"))
+  expect recaps[..2] == ["−20, needed more snow", "−32, needed more snow"]
+  expect recaps[4] == "−16, needed more snow or wet mud"
+}
+
+test "the gauge draws snow far lighter than the empty room outside it" {
+  tab = start_rolling()
+  tab.key_down("space")
+  wait(2500ms)
+  tab.press("p")
+  for side in 1..=8 {
+    (snow, room) = (color_in_section(tab, side, 54.75), color_in_section(tab, side, 104.25))
+    expect snow.0 - room.0 > 100 and snow.1 - room.1 > 100 and snow.2 - room.2 > 100
+  }
 }

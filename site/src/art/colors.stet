@@ -5,6 +5,9 @@ import ../rules/stretch { Ground }
 pub const ink = "#33231c"
 pub const peel = "#ff8c1a"
 
+// The room that's left on a side. It's dark, so that snow can't be taken for it.
+pub const empty_room: Literal = "#66788f"
+
 pub table material_color(material: Material) -> Literal {
   :snow => "#f6fbff"
   :mud  => "#5e3d29"

@@ -4,7 +4,7 @@ import ../rules/material { Blow }
 import ../rules/orange { Orange, side_count }
 import ../rules/side { capacity }
 import ./coat { draw_coat, facing, trace_sector }
-import ./colors { ink, peel }
+import ./colors { empty_room, ink, peel }
 import ./fruit { draw_bruises }
 import ./paint { Pen, disc, lettering, oval, placed, stroke }
 
@@ -36,7 +36,7 @@ pub fn draw_section(pen: Pen, orange: Orange, blow: Blow?) {
 fn draw_empty_room(pen: Pen) {
   for index in 0..side_count {
     trace_sector(pen, index, radius, radius + F64(capacity) * millimeter)
-    pen.fill_style = "#d9e4e0"
+    pen.fill_style = empty_room
     pen.fill()
     stroke(pen, 1.2, "#fffaf0")
   }

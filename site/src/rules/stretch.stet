@@ -22,7 +22,13 @@ pub table HazardKind | blow: BlowKind | spacing: F64 | reach: F64 {
   gulls              | :prick         | 235.0        | 400.0
 }
 
-pub data Hazard { name: Text, kind: HazardKind, force: u8 }
+// `stand_in` is a second coat to advise, where the best one isn't to be had nearby.
+pub data Hazard { name: Text, kind: HazardKind, force: u8, stand_in: Material? = none }
+
+pub fn Hazard.advised_coats(self) -> List<Material> {
+  best = @kind.blow.best_coat
+  if @stand_in is some(other) { [best, other] } else { [best] }
+}
 
 pub fn Hazard.blow(self) -> Blow { Blow { kind: @kind.blow, force: @force } }
 
@@ -40,6 +46,6 @@ pub data Stretch {
   hint: Text = "",
 }
 
-pub fn Stretch.facing(self, name: Str, kind: HazardKind, force: u8) -> Stretch {
-  Stretch { ..self, hazard: Hazard { name, kind, force } }
+pub fn Stretch.facing(self, name: Str, kind: HazardKind, force: u8, stand_in: Material? = none) -> Stretch {
+  Stretch { ..self, hazard: Hazard { name, kind, force, stand_in } }
 }

@@ -91,7 +91,7 @@ fn north_face() -> List<Stretch> {
     over(:grass, 900.0, 0.32),
     over(:mud, 1700.0, 0.16, "Wet mud cushions too, though not as well as snow."),
     over(:rock, 250.0, 0.24),
-    over(:grass, 1500.0, 0.28).facing("The Sea Cliff", :drop, 21),
+    over(:grass, 1500.0, 0.28).facing("The Sea Cliff", :drop, 21, stand_in: :mud),
     over(:sand, 1600.0, 0.18),
     over(:sand, 950.0, 0.14).facing("The Colony", :gulls, 29),
     over(:boards, 2400.0, 0.08),
