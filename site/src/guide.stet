@@ -2,10 +2,12 @@
 import fields
 import extra/data_table
 import widgets/dialog
+import ./art/colors { empty_room, ground_color }
 import ./keys { key_down }
 import ./parts { RibbonEmblem, Swatch, ribbon_terms }
 import ./rules/material { BlowKind, Material, shielding }
 import ./rules/side { capacity, peel_protection }
+import ./rules/stretch { Ground }
 import ./rules/verdict { Ribbon }
 
 pub view Guide(on.close) {
@@ -34,6 +36,19 @@ pub view Guide(on.close) {
         <li>"Rolling through water washes off anything but baked mud."</li>
       </ul>
       <p>
+        "In the gauge and the cutaway, "
+        <span class="swatch" style.background-color={empty_room}></span>
+        "gray is empty room. On the map, the colors are the ground:"
+      </p>
+      <MapKey/>
+      <p>
+        "A run leaves a " <i class="mark"></i> " mark on the map at the summit, and after each "
+        "hazard. " <kbd>"B"</kbd> " or “Go back” returns to the latest that's at least 2 seconds "
+        "behind, so press again to go further. The run is then practice, and nothing is saved, "
+        "unless you go right back to the summit. At the picnic, open a hazard to see its blows, or "
+        "try it again."
+      </p>
+      <p>
         "The highest freshness of any finished run is shown beside each trail, with every ribbon "
         "won there, even on different runs. {ribbon_terms}"
       </p>
@@ -44,12 +59,23 @@ pub view Guide(on.close) {
       </ul>
       <footer class="row">
         <small>
-          <kbd>"P"</kbd> " pauses, " <kbd>"R"</kbd> " starts over, " <kbd>"M"</kbd> " mutes."
+          <kbd>"P"</kbd> " pauses, " <kbd>"B"</kbd> " goes back, "
+          <kbd>"R"</kbd> " starts over, " <kbd>"M"</kbd> " mutes."
         </small>
         <button class="primary end" on.click={on.close()}>"Got it"</button>
       </footer>
     </div>
   </dialog.Dialog>
+}
+
+view MapKey() {
+  <ul class="map-key" aria-label="The map's colors">
+    for ground in Ground.all {
+      <li>
+        <span class="patch" style.background-color={ground_color(ground)}></span>{ground.label}
+      </li>
+    }
+  </ul>
 }
 
 data MaterialRow { material: Material }

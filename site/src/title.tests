@@ -1,4 +1,5 @@
 import test_tabs { css, open_tab, wait }
+import ./finish { is_inside }
 
 with test_tabs
 
@@ -34,6 +35,32 @@ test "the guide gives each coat's protection against each hazard" {
   expect tab.bounding_box(css("table")).width <= tab.bounding_box(css("dialog h2")).width
   tab.click("Got it")
   expect tab.count(css("dialog")) == 0
+}
+
+test "the guide has a key to every color on the map, and explains going back" {
+  tab = open_tab("/")
+  tab.resize(360, 700)
+  tab.click("How to play")
+  expect tab.has_text(css("dialog"), "B or “Go back” returns to the latest")
+  expect tab.has_text(css("dialog"), "The run is then practice, and nothing is saved")
+  expect not tab.overflows_horizontally(css("dialog"))
+  expect is_inside(tab.bounding_box("Got it"), 360, 700)
+  names = tab.texts(css(".map-key li"))
+  styles = List.filled_by(names.size, at => {
+    tab.attribute(css(".map-key li:nth-child({at + 1}) .patch"), "style") else panic("no color")
+  })
+
+  tab.click("Got it")
+  tab.click("The Millstream")
+  tab.click("Drop the orange")
+
+  // These are the places on the Millstream where each ground first comes.
+  places = [1, 3, 6, 7, 9, 4, 12, 23]
+  expect names == ["Snow", "Bare rock", "Grass", "Mud", "Hot slabs", "Water", "Sand", "Boardwalk"]
+  for at, place in places {
+    on_map = tab.attribute(css(".grounds span:nth-child({place})"), "style") else panic("no color")
+    expect styles[at].contains("background-color") and on_map.contains(styles[at])
+  }
 }
 
 test "the keyboard alone can find out what the marks beside a trail mean" {

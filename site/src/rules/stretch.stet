@@ -46,6 +46,12 @@ pub data Stretch {
   hint: Text = "",
 }
 
-pub fn Stretch.facing(self, name: Str, kind: HazardKind, force: u8, stand_in: Material? = none) -> Stretch {
+pub fn Stretch.facing(
+  self,
+  name: Str,
+  kind: HazardKind,
+  force: u8,
+  stand_in: Material? = none,
+) -> Stretch {
   Stretch { ..self, hazard: Hazard { name, kind, force, stand_in } }
 }
