@@ -9,8 +9,8 @@ import ./sound
 import ./stage { Stage }
 import ./title { Title }
 
-// Nothing is saved but a run that has crossed the line, and the mute setting.
-claim never uses Storage.set except [game.cross_the_line, sound.toggle]
+// Nothing is saved but a run that has crossed the line and isn't practice, and the mute setting.
+claim never uses Storage.set except [game.enter_in_logbook, sound.toggle]
 
 // A key that's let go in another window is never reported, and nobody there is watching the slope.
 task pause_when_away {

@@ -128,10 +128,15 @@ fn cross_the_line() {
   if @descent.is_practice {
     @gains = Gains {}
     sound.play_fanfare(0)
-    return
+  } else {
+    enter_in_logbook(@descent)
   }
+}
 
-  (finished, outcome) = (@trail, Result.of(@run.orange))
+fn enter_in_logbook(counted: Descent) {
+  proved require not counted.is_practice
+
+  (finished, outcome) = (@trail, Result.of(counted.run.orange))
   @gains = @saved.change(book => book.enter(finished, outcome))
   sound.play_fanfare(outcome.ribbons.size)
 }

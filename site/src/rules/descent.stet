@@ -34,13 +34,38 @@ pub type Descent {
   claim not @marks.is_empty()
 
 pub fn Descent.new(route: Route) -> Descent {
+  claim result.marks.size == 1 and identical(result.marks[0].run, result.run)
+  claim identical(result.run, Run(route)) and not result.is_practice
+
   run = Run(route)
   Descent { run, marks: [Mark.of(run, route)] }
 }
 
 fn Descent.latest_mark(self) -> read Mark { @marks[@marks.size - 1] }
 
+spec fn stepped(run: Run, route: Route, is_held: Bool) -> Run {
+  var next = run
+  _ = next.step(route, is_held)
+  next
+}
+
 pub fn Descent.step(edit self, route: Route, is_held: Bool) -> List<Event> {
+  // The run goes on from itself and the button alone, so marks and practice can't affect it.
+  claim identical(@run, stepped(old @run, route, is_held))
+
+  // A mark is left just when the gauge moves on, and holds the whole run. No other mark changes.
+  claim if hazard_ahead(@run, route) == (old self).latest_mark().hazard {
+    @marks.size == old @marks.size
+  } else {
+    @marks.size == old @marks.size + 1 and identical(@latest_mark().run, @run)
+  }
+
+  claim every at in 0..old @marks.size { identical(@marks[at], old @marks[at]) }
+  claim @latest_mark().hazard == hazard_ahead(@run, route)
+
+  // Practice lasts all the way down, and nothing but going back begins it.
+  claim @is_practice == old @is_practice
+
   events = @run.step(route, is_held)
   named = @latest_mark().hazard
   if hazard_ahead(@run, route) != named {
@@ -74,6 +99,11 @@ fn bruising(bruise: Int) -> Text {
 
 // The number of the mark that "Go back" leads to.
 pub fn Descent.mark_behind(self) -> Int {
+  // It's the latest that's 2 seconds behind, at 120 steps a second, or else the summit's.
+  claim 0 <= result < @marks.size
+  claim result == 0 or @marks[result].run.steps + 2 * 120 <= @run.steps
+  claim every later in result + 1..@marks.size { @marks[later].run.steps + 2 * 120 > @run.steps }
+
   @marks.find_last_where(mark => @run.steps - mark.run.steps >= least_steps_back) else 0
 }
 
@@ -85,6 +115,14 @@ pub fn Descent.mark_for(self, hazard: Hazard?) -> Int? {
 // Going back to the summit is starting over, so that run counts.
 pub fn Descent.go_back_to(edit self, index: Int) {
   require 0 <= index < @marks.size
+
+  // The run is restored exactly, and just the later marks are forgotten.
+  claim identical(@run, old @marks[index].run)
+  claim @marks.size == index + 1
+  claim every at in 0..=index { identical(@marks[at], old @marks[at]) }
+
+  // No run counts that began anywhere but at the summit.
+  claim @is_practice == (index != 0)
 
   @marks.truncate(index + 1)
   @run = @marks[index].run

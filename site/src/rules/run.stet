@@ -49,8 +49,13 @@ pub type Run {
   claim every knock in @knocks {
     knock.impact.bruise == max(0, knock.hazard.force - knock.impact.protection)
   }
+  // The protection that's given for a blow is that of the layers that are given for it.
+  claim every knock in @knocks {
+    knock.impact.protection
+      == Skin { stack: knock.stack, bruise: 0 }.protection(knock.hazard.kind.blow)
+  }
 
-spec fn Knock.bruise_on(self, index: Int) -> Int {
+pub spec fn Knock.bruise_on(self, index: Int) -> Int {
   if @side == index { @impact.bruise } else { 0 }
 }
 
@@ -229,7 +234,8 @@ fn Run.meet_obstacle(edit self, route: Route, edit events: List<Event>) {
 }
 
 fn Run.suffer(edit self, hazard: Hazard, side: SideIndex, edit events: List<Event>) {
-  // The protection that's recorded is what that side had as the blow arrived.
+  // The layers and the protection that are recorded are what that side had as the blow arrived.
+  claim @knocks.last()?.stack == some(old @orange.sides[side].stack)
   claim @knocks.last()?.impact.protection
     == some((old @orange.sides[side]).protection(hazard.kind.blow))
 

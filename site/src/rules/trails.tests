@@ -89,6 +89,8 @@ test "however a trail is played, the report lists every blow in order, with the 
     }
   })
 
+  hazards = route.spans.filter_map(span => span.stretch.hazard)
+  expect run.knocks.all(knock => hazards.count(hazard => hazard == knock.hazard) == 1)
   listed = encounters(route, run.knocks).flat_map(encounter => encounter.blows)
   expect listed == run.knocks
   for index, side in run.orange.sides {

@@ -74,5 +74,14 @@ pub fn Encounter.bruise(self) -> Int { @blows.sum(knock => knock.impact.bruise) 
 
 // Has one for each of the route's hazards, in order, even if the orange cleared it.
 pub fn encounters(route: Route, knocks: [Knock]) -> List<Encounter> {
+  spec hazards = route.spans.filter_map(span => span.stretch.hazard)
+
+  // Each hazard lists its own blows, all of them and in order.
+  claim result.size == hazards.size
+  claim every at, encounter in result {
+    encounter.hazard == hazards[at]
+      and encounter.blows == knocks.filter(knock => knock.hazard == hazards[at])
+  }
+
   route.spans.filter_map(span => span.stretch.hazard).map(hazard => Encounter.of(hazard, knocks))
 }
