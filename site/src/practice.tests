@@ -172,6 +172,9 @@ test "trying a hazard again with the same presses gives the same finish, and win
   set_time_limit(5m)
   tab = finish_the_millstream()
   (cutaway, blows) = (tab.texts(css(".cutaway td")), all_blows(tab))
+
+  // The hazard is open as its blows are forgotten.
+  tab.click(css(".opener strong", text: "The Rapids"))
   tab.click("Try again: The Rapids")
   expect standing(tab) == "The Rapids, 100%, 3, Practice" and tab.is_visible("Get ready…")
 

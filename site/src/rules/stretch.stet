@@ -26,6 +26,8 @@ pub table HazardKind | blow: BlowKind | spacing: F64 | reach: F64 {
 pub data Hazard { name: Text, kind: HazardKind, force: u8, stand_in: Material? = none }
 
 pub fn Hazard.advised_coats(self) -> List<Material> {
+  claim result.first() == some(@kind.blow.best_coat)
+
   best = @kind.blow.best_coat
   if @stand_in is some(other) { [best, other] } else { [best] }
 }
