@@ -43,7 +43,8 @@ to a picnic by the sea. There are three trails, of about a minute each.
 - **Let go** to bounce. Each landing chips the outer layer off one side.
 - **Dress for what's ahead:** snow for drops, baked mud for rocks, and sand for thorns and gulls. A
   side holds only 10 mm, so you have to shed one coat to make room for the next. The gauge shows
-  each side's protection against the next hazard.
+  each side's protection against the next hazard, and its empty room in gray. The Sea Cliff has no
+  snow near it, so it's advised "snow or wet mud". "How to play" has a key to the map.
 - A well-timed hop clears a rock. Nothing clears brambles or gulls.
 - Snow melts lower down unless it's covered. Mud goes on lopsided, and bakes on hot slabs. Water
   washes off all but baked mud.
@@ -51,8 +52,10 @@ to a picnic by the sea. There are three trails, of about a minute each.
   nearly clean, and with snow left. Each trail's ribbons and best freshness are kept in the browser.
 - In a window of 1280 by 800 or more, the orange and its picnic are in view beside the finish's
   panel. On a phone that's on its side, the cutaway's picture and the buttons need no scrolling.
-- P or Escape pauses and carries on, R starts over, and M mutes. A hold lasts through a pause, but
-  leaving the window pauses and lets go. A key that goes down in a menu is that menu's.
+  An open hazard may make the panel scroll, but never sideways.
+- P or Escape pauses and carries on, B goes back, R starts over, and M mutes. A hold lasts through a
+  pause and through going back, but leaving the window pauses and lets go. A key that goes down in a
+  menu is that menu's.
 
 It's written in Stet, whose pages are experimental. It has only been tried in Chromium.
 
@@ -88,8 +91,11 @@ bare, and that a held orange leaves the ground only at a cliff.
 | Layers come off in reverse order. | Whatever stays on a side keeps its place, so nothing leaves from under something else. A side loses nothing unless it's the one that bounces, rolls in water or is struck, apart from uncovered snow below the snow line. Mud bakes where it is, and only on a side that's held against hot slabs. | Where the snow line is, how fast the air melts snow, and that every side gets its turn. |
 | An impact bruises only if it exceeds the protection on that side. | A side's protection is the peel's 5, plus the guide's figure for each millimeter as the blow arrives. A blow bruises its side by exactly its force less that, or not at all. Each bruise comes from a landing from a cliff or from an obstacle on the route, so plain bounces never bruise. | The guide's figures. Which side faces a hazard, and whether a rock, a bramble or a gull strikes at all. That a rock strikes just when it's seen to touch, give or take half the fruit's radius, or when the orange rolls too near to hop it. That each cliff, bramble and gull on the three trails strikes once. |
 | Each side's layers are listed exactly in the cutaway. | The list of layers spells out the side's stack, with none missing, moved, empty or split in two. | That the page prints and paints that list. Tests play two trails, one of which ends with all four materials, and read back every row, every swatch and the color of every millimeter. |
+| Going back restores the run exactly. | A mark is left just when the gauge's hazard changes, holds the whole run, and never changes. Going back puts that very run in place, and drops just the later marks. A step depends only on the run, the route and the button, so the same presses give the same finish. The mark behind is the latest that's 2 seconds back, or the summit's. | Which hazard the gauge names, and that each gets one mark. That B and each button go to the right one. The rocks that are put back, and the bruising that's shown on passing. |
+| Practice never changes the logbook. | A run is practice from going back to any mark but the summit's, until it goes back to the summit or a new orange is dropped. The one function that saves a run is never given a practice run. | What a practice finish shows. That a run which counts is saved. |
+| The listed blows are those of the orange that arrived. | Each hazard lists all of the run's blows from it, in order. A blow has the layers that its side had as it arrived, their protection, and the bruise that follows. The listed bruises add up to each side's, so long as each blow's hazard is on the route just once. | That this is so on the three trails. That the page prints that list. |
 
-It's also proved that the recommended coat is the best against its blow, and that freshness is 100
+It's also proved that the first coat advised is the best against its blow, and that freshness is 100
 less the bruises and stops at 0. Of ribbons and the logbook, it's proved that:
 
 - A ribbon is won just when its goal is met at 55% fresh or more, and never by an orange that the
@@ -101,20 +107,21 @@ less the bruises and stops at 0. Of ribbons and the logbook, it's proved that:
 - A ribbon counts as new just when the run won it and the trail didn't have it, and a run as the
   best just when it's the trail's first, or strictly fresher.
 
-The compiler checks that only crossing the line and muting save anything. That the page enters the
+The compiler checks that only entering a run and muting save anything. That the page enters the
 right run under the right trail, and shows what the rules answer, is only tested. A run is added to
 whatever another tab has saved, but a browser has no lock on its storage, so if two tabs finish
 within a few milliseconds, one of those runs may be lost.
 
-The proofs stop at site/src/rules, and say nothing of a call that panics. A saved logbook is checked
-as it's read, and a damaged one counts as empty.
+Apart from what may be saved, the proofs stop at site/src/rules. They say nothing of a call that
+panics. A saved logbook is checked as it's read, and a damaged one counts as empty.
 
 Tests show that each trail can be run for all three ribbons, that neither always holding nor never
 holding avoids bruises, and that following the first trail's hints wins it. Others play every trail
-with generated presses, and check the geometry, the forecast, and the events behind the chips and
-sounds. Page tests cover the keys, mouse and touch, holding on through a pause, the shortcuts in each
-dialog, old and damaged logbooks, phone sizes, and what's in view at the finish. The scenery and the
-hints' words were checked by eye. The sounds are played in tests, but nobody has listened to them.
+with generated presses, and check the geometry, the forecast, the events behind the chips and
+sounds, and replays from each mark. Page tests cover the keys, mouse and touch, holding on through a
+pause, the shortcuts in each dialog, going back and practice, the lists of blows, old and damaged
+logbooks, phone sizes, and what's in view at the finish. The scenery and the hints' words were
+checked by eye. The sounds are played in tests, but nobody has listened to them.
 
 ## The code
 
@@ -122,8 +129,10 @@ hints' words were checked by eye. The sounds are played in tests, but nobody has
   body.stet the motion, contact.stet when an obstacle meets it, and run.stet joins them in fixed
   steps of 1/120 s. trails.stet has the trails, and a change to one may need a new winning line in
   trails.tests. Keep cliffs far enough apart to land between, or only the last one strikes.
-- rulebook.stet and meetings.stet, in that folder, restate the rules for the claims, and are never
-  built. To change an amount above, change both the code and the rulebook, and don't merge them.
+- descent.stet, in that folder, wraps a run with its marks and passes. Whatever affects the outcome
+  has to be in the run, or a mark won't hold it. tally.stet proves that the listed blows add up.
+- rulebook.stet and meetings.stet restate the rules for the claims, and are never built. To change
+  an amount above, change both the code and the rulebook, and don't merge them.
 - site/src/art draws on the canvas, and can't change a run. Its camera and finish.css divide a large
   window between the picnic and the panel, so change them together, with the size in stage.stet.
 - The rest of site/src is the page. game.stet has its state, keys.stet its keyboard, and app.stet
@@ -132,4 +141,6 @@ hints' words were checked by eye. The sounds are played in tests, but nobody has
 The page uses Stet's look, icons, dialog, shortcuts, tooltips and data_table. The held key is
 handled by hand, since shortcuts reports presses and not releases. The trails are radio buttons and
 not tabs, since they have no panels, and hints aren't toasts, since they last for a stretch of
-ground and not for a time.
+ground and not for a time. Nor is a pass in practice, since a toast can't be withdrawn on going back,
+and would run out during a pause. A hazard opens by a button and not as a `<details>` or a tab, so
+that its blows can span the row below it, and several can be open at once.
