@@ -26,8 +26,9 @@ to a picnic by the sea. There are three trails, of about a minute each.
   else to the summit. It works in a run, in a pause and at the finish, any number of times. Later
   marks and blows are forgotten, and the orange waits with "Get ready…".
 - **Going back restores the run exactly.** The same presses then give the same finish.
-- **A run that has gone back is practice, and never changes the logbook.** Its finish marks "Would
-  win" on the ribbons that it earned. What was saved on crossing the line before stays saved.
+- **A run that has gone back is practice, and never changes the logbook,** unless going back is
+  undone. Its finish marks "Would win" on the ribbons that it earned. What was saved on crossing the
+  line before stays saved.
 - **Going back to the summit drops a new orange,** whose run counts and has no earlier passes. It
   too waits with "Get ready…". "Try again" at a trail's first hazard goes there.
 - **Passing a hazard in practice** shows its bruising, against the last time that this orange passed
@@ -36,6 +37,22 @@ to a picnic by the sea. There are three trails, of about a minute each.
   blow, their protection, the force and the bruise. They're exactly the blows of the orange that
   arrived, and add up to the cutaway's bruises. "Try again" goes to a hazard's mark, and "Try the
   home stretch" to the picnic's.
+
+## Undoing a slip
+
+- **Going back offers "Undo",** beside "Practice" and in the pause, and U does the same. With no
+  offer, there's no button, and U does nothing.
+- **Undo puts the orange back exactly as it was before the slip,** with its marks, its passes and
+  the rocks that it had smashed. Whatever happened since is forgotten, so the same presses give the
+  same finish as if there had been no slip. The orange waits with "Get ready…", and a hold lasts
+  through that. Pressing the button isn't a hold.
+- **A slip that's undone never costs a ribbon.** A run that counted counts again. One that was
+  already practice is practice again, even if the slip reached the summit.
+- **The offer lasts until the orange has gone 3 seconds from the mark,** on the run's clock, so a
+  pause keeps it up. Going back again in that time starts the 3 seconds afresh, and one Undo takes
+  back all of those presses. Undoing, starting over and choosing a trail each end the offer.
+- **Going back from past the line brings no offer,** even while the orange is still coasting. The
+  run that follows hasn't crossed the line, so a slip in it can be undone like any other.
 
 ## Playing
 
@@ -53,9 +70,9 @@ to a picnic by the sea. There are three trails, of about a minute each.
 - In a window of 1280 by 800 or more, the orange and its picnic are in view beside the finish's
   panel. On a phone that's on its side, the cutaway's picture and the buttons need no scrolling.
   An open hazard may make the panel scroll, but never sideways.
-- P or Escape pauses and carries on, B goes back, R starts over, and M mutes. A hold lasts through a
-  pause and through going back, but leaving the window pauses and lets go. A key that goes down in a
-  menu is that menu's.
+- P or Escape pauses and carries on, B goes back, U undoes that, R starts over, and M mutes. A hold
+  lasts through a pause and through going back, but leaving the window pauses and lets go. A key
+  that goes down in a menu is that menu's.
 
 It's written in Stet, whose pages are experimental. It has only been tried in Chromium.
 
