@@ -1,0 +1,95 @@
+// Going back may have been a slip, so for a while it can be undone.
+import ./descent { Descent }
+import ./route { Route }
+import ./run { Event }
+
+// The offer lasts for three seconds.
+const steps_to_undo = 360
+
+// `before` is the whole descent as it was ahead of the slip, and `mark_step` is the run's clock at
+// the mark that was last gone back to.
+data Offer { before: Descent, mark_step: Int }
+
+pub type Undoable { pub readonly descent: Descent, offer: Offer? = none }
+
+pub fn Undoable.new(route: Route) -> Undoable {
+  claim identical(result.descent, Descent(route)) and not result.can_undo()
+
+  Undoable { descent: Descent(route) }
+}
+
+pub fn Undoable.can_undo(self) -> Bool { @offer is not none }
+
+spec fn stepped(descent: Descent, route: Route, is_held: Bool) -> Descent {
+  var next = descent
+  _ = next.step(route, is_held)
+  next
+}
+
+pub fn Undoable.step(edit self, route: Route, is_held: Bool) -> List<Event> {
+  // An offer has no effect on the descent.
+  claim identical(@descent, stepped(old @descent, route, is_held))
+
+  // It stays as it is until the orange has gone 3 seconds from the mark, at 120 steps a second.
+  claim if old @offer is some(offer) and @descent.run.steps < offer.mark_step + 3 * 120 {
+    identical(@offer, old @offer)
+  } else {
+    not @can_undo()
+  }
+
+  events = @descent.step(route, is_held)
+  if @offer is some(offer) and @descent.run.steps - offer.mark_step >= steps_to_undo {
+    @offer = none
+  }
+
+  events
+}
+
+spec fn gone_back(descent: Descent, index: Int) -> Descent {
+  require 0 <= index < descent.marks.size
+
+  var next = descent
+  next.go_back_to(index)
+  next
+}
+
+pub fn Undoable.go_back_to(edit self, index: Int, route: Route) {
+  require 0 <= index < @descent.marks.size
+
+  claim identical(@descent, gone_back(old @descent, index))
+
+  // There's an offer unless the line had been crossed, and its 3 seconds start from this mark.
+  claim @can_undo() == not old @descent.run.has_arrived(route)
+  claim if @offer is some(offer) { offer.mark_step == @descent.run.steps }
+
+  // It leads to what came before the first of these presses.
+  claim if @offer is some(offer) {
+    if old @offer is some(earlier) {
+      identical(offer.before, earlier.before)
+    } else {
+      identical(offer.before, old @descent)
+    }
+  }
+
+  @offer = if @descent.run.has_arrived(route) {
+    none
+  } else {
+    Offer { before: @offer?.before else @descent, mark_step: @descent.marks[index].run.steps }
+  }
+
+  @descent.go_back_to(index)
+}
+
+// Returns false if there's no offer.
+pub fn Undoable.undo(edit self) -> Bool {
+  claim result == (old self).can_undo() and not @can_undo()
+  claim if old @offer is some(offer) {
+    identical(@descent, offer.before)
+  } else {
+    identical(self, old self)
+  }
+
+  offer = @offer.take() else return false
+  @descent = offer.before
+  true
+}
