@@ -5,6 +5,7 @@ import ./art/paint { mix }
 import ./rules/body { Body, step_seconds }
 import ./rules/descent { Descent }
 import ./rules/logbook { Gains, Logbook, Result }
+import ./rules/slip { Undoable }
 import ./rules/stretch { Hazard }
 import ./rules/trails { Trail }
 import ./sound
@@ -19,7 +20,9 @@ pub type Grip = key(Text) | pointer(Int)
 pub var phase = Phase.choosing
 pub var trail = Trail.goat_track
 pub live route = @trail.route()
-pub var descent = Descent(Trail.goat_track.route())
+var undoable = Undoable(Trail.goat_track.route())
+pub live descent = @undoable.descent
+pub live can_undo = @undoable.can_undo()
 pub live run = @descent.run
 pub var effects = Effects()
 
@@ -38,11 +41,16 @@ var unspent_seconds = 0.0
 // The height that the camera looks at, which follows the ground and not every bounce.
 pub var eye_level = summit_eye_level
 
+// What a frame shows that isn't in the run, such as the rocks that have been smashed.
+data Frame { effects: Effects, previous_body: Body, unspent_seconds: F64, eye_level: F64 }
+
+var frame_before_slip: Frame? = none
+
 // Goes back to the summit, with a new orange.
 pub fn choose(chosen: Trail) {
   get_ready.stop()
   @trail = chosen
-  @descent = Descent(@route)
+  @undoable = Undoable(@route)
   @effects = Effects()
   @previous_body = @run.body
   @unspent_seconds = 0.0
@@ -74,11 +82,32 @@ pub fn try_again(hazard: Hazard?) {
 }
 
 fn go_back_to(mark: Int) {
-  @descent.go_back_to(mark)
+  if not @can_undo {
+    @frame_before_slip = Frame {
+      effects: @effects,
+      previous_body: @previous_body,
+      unspent_seconds: @unspent_seconds,
+      eye_level: @eye_level,
+    }
+  }
+
+  @undoable.go_back_to(mark, @route)
   @effects.go_back_to(@run)
   @previous_body = @run.body
   @unspent_seconds = 0.0
   @eye_level = wanted_eye_level()
+  @phase = :rolling
+  get_ready()
+}
+
+pub fn undo() {
+  if not @undoable.undo() { return }
+
+  frame = @frame_before_slip else panic("going back keeps the frame that it left")
+  @effects = frame.effects
+  @previous_body = frame.previous_body
+  @unspent_seconds = frame.unspent_seconds
+  @eye_level = frame.eye_level
   @phase = :rolling
   get_ready()
 }
@@ -115,7 +144,7 @@ pub fn advance(seconds: F64) {
 fn step() {
   had_arrived = @run.has_arrived(@route)
   @previous_body = @run.body
-  for event in @descent.step(@route, @is_held) {
+  for event in @undoable.step(@route, @is_held) {
     @effects.show(event, @run)
     sound.play_event(event, @run.orange.sides[event.side].depth())
   }

@@ -6,7 +6,7 @@ import ./sound
 
 const hold_keys = [" ", "ArrowDown"]
 
-type Action = pause | go_back | restart | mute
+type Action = pause | go_back | undo | restart | mute
 
 const mute = Command { id: Action.mute, label: "Mute", keys: "m" }
 
@@ -14,6 +14,7 @@ const commands_in_run = [
   Command { id: Action.pause, label: "Pause", keys: "p" },
   Command { id: Action.pause, label: "Pause", keys: "escape" },
   Command { id: Action.go_back, label: "Go back", keys: "b" },
+  Command { id: Action.undo, label: "Undo", keys: "u" },
   Command { id: Action.restart, label: "Start over", keys: "r" },
   mute,
 ]
@@ -44,6 +45,7 @@ pub fn key_down(event: KeyEvent) {
     :pause => if game.phase == :paused { game.resume() } else { game.pause() }
     :mute => sound.toggle()
     :go_back => game.go_back()
+    :undo => game.undo()
     :restart => game.start()
   }
 }

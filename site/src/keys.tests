@@ -35,7 +35,7 @@ test "a shortcut does its one job on every screen, however long it's held, and n
   screen = each(Screen.all)
   tab = open_tab("/")
   tab.set_frame_rate(10)
-  for key in ["p", "escape", "r", "b", "m"] {
+  for key in ["p", "escape", "r", "b", "u", "m"] {
     go_to(tab, screen)
     was_muted = is_muted(tab)
     if key != "escape" { tab.press("ctrl+{key}") }

@@ -8,7 +8,7 @@ import ./finish {
 with test_tabs
 
 // What the gauge names, the freshness, the number of marks, and whether the run is practice.
-fn standing(tab: BrowserTab) -> Text {
+pub fn standing(tab: BrowserTab) -> Text {
   shown = tab.texts(css(".forecast h2"))
     + tab.texts(css(".freshness strong"))
     + ["{tab.count(css(".map .mark"))}"]
@@ -16,7 +16,7 @@ fn standing(tab: BrowserTab) -> Text {
   shown.join(", ")
 }
 
-fn hold_down_the_millstream(time: Duration) -> BrowserTab {
+pub fn hold_down_the_millstream(time: Duration) -> BrowserTab {
   tab = open_tab("/")
   tab.set_frame_rate(10)
   tab.click("The Millstream")
@@ -38,7 +38,7 @@ fn would_win(tab: BrowserTab) -> List<Text> {
   tab.texts(css(".ribbons li:has(.would-win) strong"))
 }
 
-fn expect_practice_finish(tab: BrowserTab) {
+pub fn expect_practice_finish(tab: BrowserTab) {
   expect tab.is_visible("Practice: nothing is saved.")
   expect tab.count(css(".won")) == 0 and tab.count(css(".rosette[aria-label$='not won']")) == 3
   expect not tab.is_visible("New") and not tab.is_visible("Your best on this trail")
