@@ -11,6 +11,7 @@ pub view Pause() {
         <button class="primary" autofocus on.click={game.resume()}>"Carry on"</button>
         <button on.click={game.start()}>"Start over"</button>
         <button on.click={game.go_back()}>"Go back"</button>
+        if game.can_undo { <button on.click={game.undo()}>"Undo"</button> }
         <button on.click={game.choose(game.trail)}>"Choose a trail"</button>
       </div>
     </div>

@@ -1,10 +1,10 @@
-import test_tabs { BrowserTab, becomes_true, css, wait }
+import test_tabs { BrowserTab, becomes_true, css, open_blank_tab, wait }
 import ./app { start_rolling }
 import ./finish {
-  all_blows, blows_at, held_through_the_rapids, records, ribbons_marked_new, ribbons_won,
+  all_blows, blows_at, held_through_the_rapids, is_inside, records, ribbons_marked_new, ribbons_won,
   wait_for_picnic,
 }
-import ./practice { hold_down_the_millstream, standing }
+import ./practice { expect_practice_finish, hold_down_the_millstream, standing }
 
 with test_tabs
 
@@ -19,9 +19,26 @@ fn expect_to_wait_at(tab: BrowserTab, expected: [Text]) {
   expect tab.is_visible("Get ready…") and position(tab) == expected
 }
 
+fn is_offered(tab: BrowserTab) -> Bool { tab.count(css(".practice button", text: "Undo")) == 1 }
+
+// There's no button, here or in the pause, and U does nothing in either.
+fn expect_no_offer(tab: BrowserTab) {
+  (before, is_waiting) = (position(tab), tab.is_visible("Get ready…"))
+  tab.press("u")
+  expect not is_offered(tab) and tab.is_visible("Get ready…") == is_waiting
+  tab.press("p")
+  tab.press("u")
+  expect tab.is_visible("Carry on") and not tab.is_visible("Undo") and position(tab) == before
+  tab.press("p")
+}
+
+fn hold_to_the_picnic(tab: BrowserTab) {
+  expect becomes_true(70s, () => tab.is_visible("Roll again"))
+}
+
 // Holds on to the finish that the Millstream has with no slip, and finds it saved.
 fn expect_held_finish(tab: BrowserTab) {
-  expect becomes_true(70s, () => tab.is_visible("Roll again"))
+  hold_to_the_picnic(tab)
   expect tab.is_visible("74% fresh, in 67 mm of coat")
   expect tab.is_visible("The Millstream, in 65.2 seconds")
   expect blows_at(tab, "The Rapids") == held_through_the_rapids
@@ -38,9 +55,10 @@ test "U undoes a slip of B, once, and the run wins its ribbon" {
   before = position(tab)
   tab.press("b")
   expect standing(tab) == "Harbor Gulls, 77%, 6, Practice" and position(tab) != before
+  expect is_offered(tab)
 
   tab.press("u")
-  expect standing(tab) == "Harbor Gulls, 77%, 6"
+  expect standing(tab) == "Harbor Gulls, 77%, 6" and not is_offered(tab)
   expect_to_wait_at(tab, before)
 
   // A second U doesn't even prolong the wait.
@@ -55,10 +73,165 @@ test "one U takes back four presses of B, which reached the summit" {
   set_time_limit(5m)
   tab = hold_down_the_millstream(28s)
   for _ in 0..4 { tab.press("b") }
-  expect standing(tab) == "The Icefall, 100%, 1"
+  expect standing(tab) == "The Icefall, 100%, 1" and is_offered(tab)
   tab.press("u")
   expect standing(tab) == "The Hedge, 89%, 4"
   expect_held_finish(tab)
+}
+
+test "the button forgets the bounces since the slip, and pressing it isn't a hold" {
+  set_time_limit(5m)
+  tab = hold_down_the_millstream(26s)
+  before = position(tab)
+  tab.press("b")
+  expect standing(tab) == "The Rapids, 100%, 3, Practice"
+  coat = tab.name_of(css(".section"))
+  tab.key_up("space")
+  wait(1s + 2s)
+  expect tab.name_of(css(".section")) != coat
+
+  tab.point_at("Undo", 20.0, 20.0)
+  tab.pointer_down()
+  expect tab.is_visible("Bouncing")
+  tab.pointer_up()
+  expect tab.is_visible("Bouncing") and standing(tab) == "The Hedge, 89%, 4"
+  expect_to_wait_at(tab, before)
+  tab.key_down("space")
+  expect_held_finish(tab)
+}
+
+// The Hedge's mark is at 24.7 seconds, and the orange waits there for one.
+test "the offer ends 3 seconds from the mark, and the run is then practice for good" {
+  set_time_limit(5m)
+  tab = hold_down_the_millstream(28s)
+  tab.press("b")
+  expect standing(tab) == "The Hedge, 89%, 4, Practice"
+  wait(1s + 2800ms)
+  expect is_offered(tab)
+  wait(400ms)
+  expect_no_offer(tab)
+  hold_to_the_picnic(tab)
+  expect_practice_finish(tab)
+  tab.click("Choose a trail")
+  expect records(tab) == ["", "", ""]
+}
+
+test "going back again renews the offer, a pause keeps it up, and the pause's button takes it" {
+  set_time_limit(5m)
+  tab = hold_down_the_millstream(28s)
+  before = position(tab)
+  for _ in 0..2 {
+    tab.press("b")
+    expect standing(tab) == "The Hedge, 89%, 4, Practice"
+    wait(1s + 2500ms)
+    expect is_offered(tab)
+  }
+
+  tab.press("p")
+  wait(1m)
+  tab.click(css("dialog button", text: "Undo"))
+  expect not tab.is_visible("Carry on")
+  expect_to_wait_at(tab, before)
+  expect_held_finish(tab)
+}
+
+test "there's no offer after R, or after trying a hazard again from the finish" {
+  set_time_limit(5m)
+  tab = hold_down_the_millstream(28s)
+  tab.press("b")
+  tab.press("r")
+  expect standing(tab) == "The Icefall, 100%, 1"
+  expect_no_offer(tab)
+  hold_to_the_picnic(tab)
+  expect tab.is_visible("74% fresh, in 67 mm of coat")
+  expect ribbons_marked_new(tab) == ["Still chilled"]
+  tab.click("Try again: The Rapids")
+  expect standing(tab) == "The Rapids, 100%, 3, Practice"
+  expect_no_offer(tab)
+}
+
+test "B brings no offer as the orange coasts past the line, but the next slip does" {
+  set_time_limit(5m)
+  tab = hold_down_the_millstream(64s)
+  expect becomes_true(5s, () => tab.stored(:local, "logbook") is not none)
+  expect not tab.is_visible("Roll again")
+  tab.press("b")
+  expect_no_offer(tab)
+  tab.press("b")
+  tab.click("Undo")
+  expect standing(tab) == "The picnic, 74%, 7, Practice"
+}
+
+test "starting over by its button ends the offer, and so does choosing a trail" {
+  set_time_limit(2m)
+  tab = hold_down_the_millstream(8s)
+  tab.click("Go back")
+  expect is_offered(tab)
+  tab.press("p")
+  for button in each(["Start over"][..], ["Choose a trail", "Drop the orange"][..]) {
+    tab.click(button)
+  }
+
+  expect standing(tab) == "The Icefall, 100%, 1"
+  expect_no_offer(tab)
+}
+
+test "the keyboard can undo by the button or in the pause, and the hold lasts" {
+  set_time_limit(2m)
+  tab = hold_down_the_millstream(8s)
+  before = position(tab)
+  tab.press("b")
+  if each(true, false) {
+    tab.focus("Undo")
+    tab.press("enter")
+  } else {
+    tab.press("p")
+    tab.press("u")
+  }
+
+  expect_to_wait_at(tab, before)
+  expect tab.is_visible("Rolling") and not tab.is_visible("Carry on")
+
+  // What had the focus is gone, and the keys must still be heard.
+  tab.key_up("space")
+  expect tab.is_visible("Bouncing")
+}
+
+test "a finger can undo, whether or not another is holding the orange" {
+  set_time_limit(2m)
+  tab = open_blank_tab()
+  tab.add_touch_screen()
+  tab.resize(390, 800)
+  tab.visit("/")
+  tab.set_frame_rate(10)
+  tab.tap("Drop the orange")
+  wait(3s)
+  before = position(tab)
+  tab.tap("Go back")
+  is_holding = each(true, false)
+  if is_holding { tab.finger_down(css("#stage"), 200.0, 400.0) }
+  tab.finger_down("Undo", 20.0, 20.0, finger: 2)
+  expect tab.is_visible("Rolling") == is_holding
+  tab.finger_up(finger: 2)
+  expect_to_wait_at(tab, before)
+  expect tab.is_visible("Rolling") == is_holding
+}
+
+test "Undo is wholly in view, as tall as Pause, and covers nothing" {
+  set_time_limit(5m)
+  tab = hold_down_the_millstream(26s)
+  tab.press("b")
+  for (width, height) in [(360, 700), (800, 370), (1280, 800), (640, 320)] {
+    tab.resize(width, height)
+    expect tab.bounding_box("Undo").height == tab.bounding_box("Pause").height
+
+    // Besides four buttons, there are the freshness, map, Practice, hint, gauge and control.
+    boxes = tab.bounding_boxes(css(".hud .paper"))
+    expect boxes.size == 10 and tab.is_visible("Get ready…")
+    for at, box in boxes {
+      expect is_inside(box, width, height) and not boxes[..at].any(other => other.overlaps(box))
+    }
+  }
 }
 
 // Lets go and takes hold by turns, and returns all that the finish says.
