@@ -5,6 +5,8 @@ ul { padding-left: 1.2rem }
 
 /* The guide is taller than most windows, so its way out stays in view. */
 footer { position: sticky; bottom: 0; padding-block: 0.7rem; border-top: 1px solid var(--border); background: var(--paper) }
+footer.row { flex-wrap: nowrap }
+footer button { flex: none }
 
 .ribbons { padding-left: 0 }
 .ribbons li { display: flex; align-items: center; gap: 0.5rem }

@@ -49,6 +49,11 @@ pub view Guide(on.close) {
         "try it again."
       </p>
       <p>
+        "If going back was a slip, " <kbd>"U"</kbd> " or “Undo” puts the orange where it was, and "
+        "the slip costs nothing. That's offered until the orange has gone 3 seconds from the mark, "
+        "but not if it had crossed the line."
+      </p>
+      <p>
         "The highest freshness of any finished run is shown beside each trail, with every ribbon "
         "won there, even on different runs. {ribbon_terms}"
       </p>
@@ -59,7 +64,7 @@ pub view Guide(on.close) {
       </ul>
       <footer class="row">
         <small>
-          <kbd>"P"</kbd> " pauses, " <kbd>"B"</kbd> " goes back, "
+          <kbd>"P"</kbd> " pauses, " <kbd>"B"</kbd> " goes back, " <kbd>"U"</kbd> " is Undo, "
           <kbd>"R"</kbd> " starts over, " <kbd>"M"</kbd> " mutes."
         </small>
         <button class="primary end" on.click={on.close()}>"Got it"</button>

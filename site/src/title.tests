@@ -63,6 +63,14 @@ test "the guide has a key to every color on the map, and explains going back" {
   }
 }
 
+test "the guide explains Undo, and lists its key" {
+  tab = open_tab("/")
+  tab.click("How to play")
+  expect tab.has_text(css("dialog"), "U or “Undo” puts the orange where it was")
+  expect tab.texts(css("dialog footer small"))
+    == ["P pauses, B goes back, U is Undo, R starts over, M mutes."]
+}
+
 test "the keyboard alone can find out what the marks beside a trail mean" {
   tab = open_tab("/")
   tab.press("tab")
