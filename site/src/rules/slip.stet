@@ -93,3 +93,40 @@ pub fn Undoable.undo(edit self) -> Bool {
   @descent = offer.before
   true
 }
+
+// Anything that can follow a slip, short of undoing it or dropping a new orange.
+pub type Move = step(is_held: Bool) | go_back(mark: Int)
+
+// Where `moves` lead. It's none if one of them leaves no offer, or names a mark that isn't there.
+// Only claims call this, but a spec function couldn't assume that a step returns.
+fn while_offered(start: Undoable, moves: [Move], route: Route) -> Undoable? {
+  latest = moves.last() else return copy start
+  var next = try while_offered(start, moves[..moves.size - 1], route)
+  match latest {
+    :step(is_held) => _ = next.step(route, is_held)
+    :go_back(mark) if 0 <= mark < next.descent.marks.size => next.go_back_to(mark, route)
+    :go_back(_) => return none
+  }
+
+  if next.can_undo() { next } else { none }
+}
+
+spec fn undone(undoable: Undoable) -> Undoable {
+  var next = undoable
+  _ = next.undo()
+  next
+}
+
+// However much is done while the offer lasts, one undo leaves no trace of it.
+pub proof fn undo_leaves_no_trace(start: Undoable, moves: [Move], route: Route) {
+  require not start.can_undo()
+
+  claim if while_offered(start, moves, route) is some(slipped) { identical(undone(slipped), start) }
+
+  // So a slip never costs a run its ribbons, and undoing one never makes practice count.
+  claim if while_offered(start, moves, route) is some(slipped) {
+    undone(slipped).descent.is_practice == start.descent.is_practice
+  }
+
+  if not moves.is_empty() { undo_leaves_no_trace(start, moves[..moves.size - 1], route) }
+}

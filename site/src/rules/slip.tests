@@ -27,6 +27,15 @@ fn held_for(route: Route, seconds: Int) -> Undoable {
   undoable
 }
 
+test "a slip at 55 seconds goes back to 69 mm at the Harbor Gulls' mark, and undoing to 55 seconds" {
+  route = Trail.millstream.route()
+  var undoable = held_for(route, 55)
+  slip(edit undoable, route)
+  expect undoable.descent.marks.last()?.hazard?.name == "Harbor Gulls"
+  expect undoable.descent.run.orange.total_coat() == 69
+  expect undoable.undo() and undoable.descent.run.steps == 55 * 120
+}
+
 test "the offer lasts for just 3 seconds from the mark, which going back again starts afresh" {
   route = Trail.millstream.route()
   var undoable = held_for(route, 28)
