@@ -45,7 +45,7 @@ to a picnic by the sea. There are three trails, of about a minute each.
 - **Undo puts the orange back exactly as it was before the slip,** with its marks, its passes and
   the rocks that it had smashed. Whatever happened since is forgotten, so the same presses give the
   same finish as if there had been no slip. The orange waits with "Get ready…", and a hold lasts
-  through that. Pressing the button isn't a hold.
+  through that. Pressing the button isn't a hold, and a second finger can tap it.
 - **A slip that's undone never costs a ribbon.** A run that counted counts again. One that was
   already practice is practice again, even if the slip reached the summit.
 - **The offer lasts until the orange has gone 3 seconds from the mark,** on the run's clock, so a
@@ -109,7 +109,9 @@ bare, and that a held orange leaves the ground only at a cliff.
 | An impact bruises only if it exceeds the protection on that side. | A side's protection is the peel's 5, plus the guide's figure for each millimeter as the blow arrives. A blow bruises its side by exactly its force less that, or not at all. Each bruise comes from a landing from a cliff or from an obstacle on the route, so plain bounces never bruise. | The guide's figures. Which side faces a hazard, and whether a rock, a bramble or a gull strikes at all. That a rock strikes just when it's seen to touch, give or take half the fruit's radius, or when the orange rolls too near to hop it. That each cliff, bramble and gull on the three trails strikes once. |
 | Each side's layers are listed exactly in the cutaway. | The list of layers spells out the side's stack, with none missing, moved, empty or split in two. | That the page prints and paints that list. Tests play two trails, one of which ends with all four materials, and read back every row, every swatch and the color of every millimeter. |
 | Going back restores the run exactly. | A mark is left just when the gauge's hazard changes, holds the whole run, and never changes. Going back puts that very run in place, and drops just the later marks. A step depends only on the run, the route and the button, so the same presses give the same finish. The mark behind is the latest that's 2 seconds back, or the summit's. | Which hazard the gauge names, and that each gets one mark. That B and each button go to the right one. The rocks that are put back, and the bruising that's shown on passing. |
-| Practice never changes the logbook. | A run is practice from going back to any mark but the summit's, until it goes back to the summit or a new orange is dropped. The one function that saves a run is never given a practice run. | What a practice finish shows. That a run which counts is saved. |
+| Practice never changes the logbook. | A run is practice from going back to any mark but the summit's, until it goes back to the summit, a new orange is dropped, or that slip is undone. The one function that saves a run is never given a practice run. | What a practice finish shows. That a run which counts is saved. |
+| After an undo, the same presses give the same finish. | Whatever steps and goings back follow a slip while its offer lasts, one undo gives back the very run, marks and passes from before it. An offer has no effect on a step. Going back brings one just when the line hasn't been crossed, and it lasts until 3 seconds from the latest mark gone back to. Undoing ends it, a new orange has none, and undoing without one changes nothing. | That U and both buttons undo, and when the buttons show. The wait, the hold and the smashed rocks. That no offer lasts as far as the line. |
+| A slip that's undone never costs a ribbon. | After an undo, the run is practice just if it was before the slip. | That the page then saves it at the picnic. |
 | The listed blows are those of the orange that arrived. | Each hazard lists all of the run's blows from it, in order. A blow has the layers that its side had as it arrived, their protection, and the bruise that follows. The listed bruises add up to each side's, so long as each blow's hazard is on the route just once. | That this is so on the three trails. That the page prints that list. |
 
 It's also proved that the first coat advised is the best against its blow, and that freshness is 100
@@ -136,9 +138,9 @@ Tests show that each trail can be run for all three ribbons, that neither always
 holding avoids bruises, and that following the first trail's hints wins it. Others play every trail
 with generated presses, and check the geometry, the forecast, the events behind the chips and
 sounds, and replays from each mark. Page tests cover the keys, mouse and touch, holding on through a
-pause, the shortcuts in each dialog, going back and practice, the lists of blows, old and damaged
-logbooks, phone sizes, and what's in view at the finish. The scenery and the hints' words were
-checked by eye. The sounds are played in tests, but nobody has listened to them.
+pause, the shortcuts in each dialog, going back, undoing and practice, the lists of blows, old and
+damaged logbooks, phone sizes, and what's in view at the finish. The scenery and the hints' words
+were checked by eye. The sounds are played in tests, but nobody has listened to them.
 
 ## The code
 
@@ -148,6 +150,8 @@ checked by eye. The sounds are played in tests, but nobody has listened to them.
   trails.tests. Keep cliffs far enough apart to land between, or only the last one strikes.
 - descent.stet, in that folder, wraps a run with its marks and passes. Whatever affects the outcome
   has to be in the run, or a mark won't hold it. tally.stet proves that the listed blows add up.
+- slip.stet wraps a descent with the offer to undo, which holds the whole descent from before the
+  slip. game.stet keeps beside it what's only drawn, such as the smashed rocks.
 - rulebook.stet and meetings.stet restate the rules for the claims, and are never built. To change
   an amount above, change both the code and the rulebook, and don't merge them.
 - site/src/art draws on the canvas, and can't change a run. Its camera and finish.css divide a large
@@ -159,5 +163,5 @@ The page uses Stet's look, icons, dialog, shortcuts, tooltips and data_table. Th
 handled by hand, since shortcuts reports presses and not releases. The trails are radio buttons and
 not tabs, since they have no panels, and hints aren't toasts, since they last for a stretch of
 ground and not for a time. Nor is a pass in practice, since a toast can't be withdrawn on going back,
-and would run out during a pause. A hazard opens by a button and not as a `<details>` or a tab, so
-that its blows can span the row below it, and several can be open at once.
+and would run out during a pause. The same goes for Undo. A hazard opens by a button and not as a
+`<details>` or a tab, so that its blows can span the row below it, and several can be open at once.
