@@ -83,8 +83,8 @@ It's written in Stet, whose pages are experimental. It has only been tried in Ch
 
 ## The rules that it keeps
 
-The brief gives no amounts, so these are the game's own. All of them are proved for every step of
-a run, on any route and however the button is pressed.
+The brief gives no amounts, so these are the game's own. A run goes in steps of 1/120 of a second,
+and the amounts are proved for every step, on any trail and however the button is pressed.
 
 | When a side | Then |
 |-|-|
@@ -96,43 +96,51 @@ a run, on any route and however the button is pressed.
 | lands from a bounce or a cliff | it loses 3 mm of snow, 4 mm of wet or baked mud, or 6 mm of sand |
 | lands with the button held, and not from a cliff | it loses nothing to the landing |
 | is struck by a rock, a bramble or a gull | it loses 1 mm |
-| has its turn in warm air | it loses 1 mm, if its outer layer is snow |
+| is warmed, as each is in turn below the snow line | it loses 1 mm, if its outer layer is snow |
 
-Each loss stops at the layer underneath. A side meets the ground once each time that it comes down,
-and nothing changes the orange once it has crossed the line. It's also proved that a run starts
-bare, and that a held orange leaves the ground only at a cliff.
+Each loss stops at the layer underneath. The ground acts on a rolling side just once each time that
+it comes down, and nothing changes the orange once it has crossed the line. It's also proved that a
+run starts bare, and that a held orange leaves the ground only at a cliff.
+
+**Apart from what may be saved, the proofs cover the rules and not the page.** For every rule here,
+it's only tested that a key, a click or a finger does what it should, and that the page shows what
+the rules answer. "The same presses" means that the button is up or down at the same steps, and
+turning real time into steps is only tested too. No proof says that a run reaches the picnic, or
+that the page never stops with an error.
 
 | Rule | Proved | Only tested |
 |-|-|-|
-| Material sticks only to the side touching the ground. | A side grows only if the button is held, the orange is grounded and that side is the one that's down. It then does gain what that ground is made of, and nothing else. | The geometry that says how high a grounded orange sits, which side is down and which ground is under it. That the slope shows that side on the ground. |
+| Material sticks only to the side touching the ground. | A side grows only if the button is held, the orange is grounded and that side is the one that's down. It gains only what that ground is made of, in the amounts above. | The geometry that says how high a grounded orange sits, which side is down and which ground is under it. That the slope shows that side on the ground. |
 | Layers come off in reverse order. | Whatever stays on a side keeps its place, so nothing leaves from under something else. A side loses nothing unless it's the one that bounces, rolls in water or is struck, apart from uncovered snow below the snow line. Mud bakes where it is, and only on a side that's held against hot slabs. | Where the snow line is, how fast the air melts snow, and that every side gets its turn. |
-| An impact bruises only if it exceeds the protection on that side. | A side's protection is the peel's 5, plus the guide's figure for each millimeter as the blow arrives. A blow bruises its side by exactly its force less that, or not at all. Each bruise comes from a landing from a cliff or from an obstacle on the route, so plain bounces never bruise. | The guide's figures. Which side faces a hazard, and whether a rock, a bramble or a gull strikes at all. That a rock strikes just when it's seen to touch, give or take half the fruit's radius, or when the orange rolls too near to hop it. That each cliff, bramble and gull on the three trails strikes once. |
-| Each side's layers are listed exactly in the cutaway. | The list of layers spells out the side's stack, with none missing, moved, empty or split in two. | That the page prints and paints that list. Tests play two trails, one of which ends with all four materials, and read back every row, every swatch and the color of every millimeter. |
-| Going back restores the run exactly. | A mark is left just when the gauge's hazard changes, holds the whole run, and never changes. Going back puts that very run in place, and drops just the later marks. A step depends only on the run, the route and the button, so the same presses give the same finish. The mark behind is the latest that's 2 seconds back, or the summit's. | Which hazard the gauge names, and that each gets one mark. That B and each button go to the right one. The rocks that are put back, and the bruising that's shown on passing. |
-| Practice never changes the logbook. | A run is practice from going back to any mark but the summit's, until it goes back to the summit, a new orange is dropped, or that slip is undone. The one function that saves a run is never given a practice run. | What a practice finish shows. That a run which counts is saved. |
-| After an undo, the same presses give the same finish. | Whatever steps and goings back follow a slip while its offer lasts, one undo gives back the very run, marks and passes from before it. An offer has no effect on a step. Going back brings one just when the line hasn't been crossed, and it lasts until 3 seconds from the latest mark gone back to. Undoing ends it, a new orange has none, and undoing without one changes nothing. | That U and both buttons undo, and when the buttons show. The wait, the hold and the smashed rocks. That no offer lasts as far as the line. |
-| A slip that's undone never costs a ribbon. | After an undo, the run is practice just if it was before the slip. | That the page then saves it at the picnic. |
-| The listed blows are those of the orange that arrived. | Each hazard lists all of the run's blows from it, in order. A blow has the layers that its side had as it arrived, their protection, and the bruise that follows. The listed bruises add up to each side's, so long as each blow's hazard is on the route just once. | That this is so on the three trails. That the page prints that list. |
+| An impact bruises only if it exceeds the protection on that side. | A side's protection is the peel's 5, plus the figure in "How to play" for each millimeter as the blow arrives. A blow bruises its side by exactly its force less that, or not at all. Each bruise comes from a landing from a cliff or from an obstacle on the route, so plain bounces never bruise. | Those figures. Which side faces a hazard, and whether a rock, a bramble or a gull strikes at all. That a rock strikes just when it's seen to touch, give or take half the fruit's radius, or when the orange rolls too near to hop it. That each cliff, bramble and gull on the three trails strikes once. |
+| Each side's layers are listed exactly in the cutaway. | The list of layers spells out the side's stack, with none missing, moved, empty or split in two. | The printed list and the picture. Tests play two trails, one of which ends with all four materials, and read back every row, every swatch and the color of every millimeter. |
+| Going back restores the run exactly. | A mark is left just when the gauge moves on, holds the whole run, and never changes. Going back puts that very run in place, and forgets just the later marks. From there, the same presses give the same finish. "Go back" picks the latest mark that's at least 2 seconds behind, or else the summit's. | Which hazard the gauge names, and that each gets one mark. Which mark "Try again" picks. The rocks that are put back, and the bruising that's shown on passing a hazard. |
+| Practice never changes the logbook. | Going back to any mark but the summit's makes a run practice. It stays so until it goes back to the summit, a new orange is dropped, or going back is undone. A practice run is never saved. | What a practice finish shows. |
+| After an undo, the same presses give the same finish. | Undo gives back exactly the run and the marks from before the slip, whatever was played in between. After several slips in one offer, that's from before the first. Going back offers Undo unless the line had been crossed, and the offer lasts until 3 seconds from the mark last gone back to. Undoing or dropping a new orange ends it. With no offer, Undo changes nothing. | The wait, the hold and the smashed rocks. That an offer always ends before the line. |
+| A slip that's undone never costs a ribbon. | A run that counted before the slip counts again after the undo, and one that was practice is practice again. | That a run which counts is saved at the picnic. |
+| The listed blows are those of the orange that arrived. | Each hazard lists all of the run's blows from it, in order. A blow has the layers that its side had as it arrived, their protection, and the bruise that follows. The listed bruises add up to each side's, so long as the trail has each hazard just once. | That the three trails have each hazard just once. The total that's shown for a hazard. |
 
-It's also proved that the first coat advised is the best against its blow, and that freshness is 100
-less the bruises and stops at 0. Of ribbons and the logbook, it's proved that:
+It's also proved that the first coat advised for a hazard is the best against it, and that freshness
+is 100 less the bruises and stops at 0. Of ribbons and the logbook, it's proved that:
 
 - A ribbon is won just when its goal is met at 55% fresh or more, and never by an orange that the
   picnic calls "Best for juice" or "Marmalade". An orange is too bruised just when it's under 55%.
-- A run's entry has just the orange's freshness and ribbons, each once.
+- A run is entered in the logbook with its freshness and just the ribbons that it won, each once.
 - After a run is entered, its trail has just the ribbons that it had and those that the run won, and
   the higher of the two freshnesses. The other trails are as they were. So no run takes a ribbon
   from any trail, or lowers its freshness.
 - A ribbon counts as new just when the run won it and the trail didn't have it, and a run as the
   best just when it's the trail's first, or strictly fresher.
 
-The compiler checks that only entering a run and muting save anything. That the page enters the
-right run under the right trail, and shows what the rules answer, is only tested. A run is added to
-whatever another tab has saved, but a browser has no lock on its storage, so if two tabs finish
-within a few milliseconds, one of those runs may be lost.
+The compiler checks that only entering a run and muting change what's saved. It's only tested that
+the page enters the right run under the right trail, and that the logbook is still there after a
+reload. A ribbon that's been won can still be lost in these ways:
 
-Apart from what may be saved, the proofs stop at site/src/rules. They say nothing of a call that
-panics. A saved logbook is checked as it's read, and a damaged one counts as empty.
+- The browser's storage is full or blocked. The page says that it couldn't save, and the run may be
+  gone after a reload.
+- The saved logbook is damaged, and so counts as empty.
+- Two tabs finish within a few milliseconds, and one of those runs is lost. Otherwise a run is added
+  to whatever another tab has saved.
 
 Tests show that each trail can be run for all three ribbons, that neither always holding nor never
 holding avoids bruises, and that following the first trail's hints wins it. Others play every trail
