@@ -9,12 +9,12 @@ import ./practice { expect_practice_finish, hold_down_the_millstream, standing }
 with test_tabs
 
 // Where the orange is on the map, and everything that the gauge says.
-fn position(tab: BrowserTab) -> List<Text> {
+pub fn position(tab: BrowserTab) -> List<Text> {
   place = tab.attribute(css(".you"), "style") else panic("the orange isn't on the map")
   [place, tab.name_of(css(".section")), standing(tab)] + tab.texts(css(".forecast > *"))
 }
 
-fn expect_to_wait_at(tab: BrowserTab, expected: [Text]) {
+pub fn expect_to_wait_at(tab: BrowserTab, expected: [Text]) {
   wait(800ms)
   expect tab.is_visible("Get ready…") and position(tab) == expected
 }
@@ -32,12 +32,12 @@ fn expect_no_offer(tab: BrowserTab) {
   tab.press("p")
 }
 
-fn hold_to_the_picnic(tab: BrowserTab) {
+pub fn hold_to_the_picnic(tab: BrowserTab) {
   expect becomes_true(70s, () => tab.is_visible("Roll again"))
 }
 
 // Holds on to the finish that the Millstream has with no slip, and finds it saved.
-fn expect_held_finish(tab: BrowserTab) {
+pub fn expect_held_finish(tab: BrowserTab) {
   hold_to_the_picnic(tab)
   expect tab.is_visible("74% fresh, in 67 mm of coat")
   expect tab.is_visible("The Millstream, in 65.2 seconds")
