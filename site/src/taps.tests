@@ -1,4 +1,4 @@
-import test_tabs { BrowserTab, css, open_blank_tab, wait }
+import test_tabs { BoundingBox, BrowserTab, css, open_blank_tab, wait }
 import ./practice { standing }
 import ./undo { expect_held_finish, expect_to_wait_at, hold_to_the_picnic, position }
 
@@ -103,4 +103,196 @@ test "sliding off Pause or onto it presses nothing, and a lone finger presses ju
   tab.tap("Pause")
   wait(1s)
   expect is_muted(tab) and tab.is_visible("Carry on")
+}
+
+type Screen = title | guide | run | pause | finish
+
+// The part of the page that can be touched.
+table surface(screen: Screen) -> Str {
+  :guide or :pause => "dialog"
+  _                => "main"
+}
+
+// Somewhere with no button, for another finger to be.
+table bare_place(screen: Screen) -> Str {
+  :title or :finish => "h1"
+  :guide or :pause  => "dialog h2"
+  :run              => ".gauge"
+}
+
+// Gets there from any screen but the finish, with the first trail chosen and the sound on. A run
+// has just gone back, so that it has every button, and is waiting.
+fn go_to(tab: BrowserTab, screen: Screen) {
+  if is_muted(tab) { tab.press("m") }
+  if tab.count(css("dialog")) > 0 { tab.press("escape") }
+  if tab.count(css(".hud")) > 0 {
+    tab.press("p")
+    tab.click("Choose a trail")
+  }
+
+  if not tab.is_checked("The Goat Track") { tab.click("The Goat Track") }
+  if screen == :guide { tab.click("How to play") }
+  if screen is :title | :guide { return }
+
+  tab.click("Drop the orange")
+  if screen == :finish {
+    hold_to_the_picnic(tab)
+    return
+  }
+
+  wait(100ms)
+  tab.press("b")
+  if screen == :pause { tab.press("p") }
+}
+
+// What one finger does on a button, and what another does elsewhere.
+type Motion =
+  | down
+  | wobble
+  | slide_off
+  | up
+  | other_down
+  | other_wander
+  | other_slide_on
+  | other_up
+  | interrupt
+
+const hits: List<List<Motion>> = [
+  [:down, :up],
+  [:down, :wobble, :up],
+  [:other_down, :down, :up, :other_up],
+  [:other_down, :down, :other_up, :up],
+  [:down, :other_down, :up, :other_up],
+  [:down, :other_down, :other_up, :up],
+  [:other_down, :other_wander, :down, :up, :other_up],
+  [:down, :other_down, :other_wander, :other_up, :up],
+]
+
+const misses: List<List<Motion>> = [
+  [:down, :slide_off, :up],
+  [:other_down, :down, :slide_off, :up, :other_up],
+  [:down, :interrupt],
+  [:other_down, :down, :interrupt],
+  [:other_down, :other_slide_on, :other_up],
+]
+
+fn middle(box: BoundingBox, within: BoundingBox) -> (F64, F64) {
+  (box.x - within.x + box.width / 2.0, box.y - within.y + box.height / 2.0)
+}
+
+fn perform(tab: BrowserTab, screen: Screen, button: BoundingBox, motions: [Motion]) {
+  page = css(surface(screen))
+  whole = tab.bounding_box(page)
+  (x, y) = middle(button, whole)
+  (bare_x, bare_y) = middle(tab.bounding_box(css(bare_place(screen))), whole)
+  for motion in motions {
+    match motion {
+      :down => tab.finger_down(page, x, y, finger: tapper)
+      :wobble => tab.finger_move(page, x + 20.0, y, finger: tapper)
+      :slide_off => tab.finger_move(page, x - button.width / 2.0 - 5.0, y, finger: tapper)
+      :up => tab.finger_up(finger: tapper)
+      :other_down => tab.finger_down(page, bare_x, bare_y, finger: holder)
+      :other_wander => tab.finger_move(page, bare_x + 40.0, bare_y, finger: holder)
+      :other_slide_on => tab.finger_move(page, x, y, finger: holder)
+      :other_up => tab.finger_up(finger: holder)
+      :interrupt => tab.cancel_touch()
+    }
+  }
+}
+
+fn outcome(tab: BrowserTab) -> (Text, Bool) { (tab.screen(), is_muted(tab)) }
+
+test "on each button, any tap does what one click does, and any other touch does nothing" {
+  set_time_limit(10m)
+  screen = each(Screen.title, Screen.guide, Screen.run, Screen.pause)
+  page = css(surface(screen))
+  tab = open_phone()
+  go_to(tab, screen)
+  untouched = outcome(tab)
+  for button in tab.bounding_boxes(css("{surface(screen)} :is(button, label)")) {
+    for miss in misses {
+      perform(tab, screen, button, miss)
+      expect outcome(tab) == untouched
+    }
+
+    (x, y) = middle(button, tab.bounding_box(page))
+    tab.point_at(page, x, y)
+    tab.pointer_down()
+    tab.pointer_up()
+    clicked = outcome(tab)
+    for motions in hits {
+      go_to(tab, screen)
+      perform(tab, screen, button, motions)
+      expect outcome(tab) == clicked
+    }
+
+    go_to(tab, screen)
+  }
+}
+
+// The finish is slow to reach, so this uses a button that leaves it up, and shows a second press.
+test "at the finish, any tap opens or closes a hazard once, and any other touch doesn't" {
+  set_time_limit(5m)
+  tab = open_phone()
+  tab.resize(800, 1200)
+  go_to(tab, :finish)
+  opener = css(".opener", showing: "The Cornice")
+  var is_open = false
+  for motions in hits + misses {
+    perform(tab, :finish, tab.bounding_box(opener), motions)
+    if hits.has(motions) { is_open = not is_open }
+    expect tab.attribute(opener, "aria-expanded") == "{is_open}"
+  }
+}
+
+test "a holding finger presses nothing that has come up under it" {
+  set_time_limit(2m)
+  tab = open_phone()
+  go_to(tab, :pause)
+  stage = tab.bounding_box(css("#stage"))
+  buttons = tab.bounding_boxes(css("dialog button")).map(button => middle(button, stage))
+  tab.press("p")
+
+  // The last place is outside the pause, where a click would close it.
+  for (x, y) in buttons + [(200.0, 700.0)] {
+    tab.finger_down(css("#stage"), x, y)
+    tab.press("p")
+    tab.finger_up()
+    expect tab.is_visible("Carry on")
+    tab.press("p")
+  }
+}
+
+test "two fingers on buttons each press their own, in either order" {
+  set_time_limit(2m)
+  tab = open_phone()
+  go_to(tab, :run)
+  other = each("Mute", "Pause")
+  touch(tab, "Mute", finger: 1)
+  touch(tab, other, finger: 2)
+  for finger in each([1, 2], [2, 1]) { tab.finger_up(finger: finger) }
+  expect is_muted(tab) == (other == "Pause") and tab.is_visible("Carry on") == (other == "Pause")
+}
+
+test "a finger that strays on a button doesn't keep another from taking hold" {
+  set_time_limit(2m)
+  tab = open_phone()
+  go_to(tab, :run)
+  touch(tab, "Mute")
+  tab.finger_move("Mute", 44.0, 24.0, finger: tapper)
+  take_hold(tab)
+  expect tab.is_visible("Rolling")
+}
+
+test "a finger that scrolls the finish by a button doesn't press it" {
+  set_time_limit(5m)
+  tab = open_phone()
+  go_to(tab, :finish)
+  tab.scroll_by(css(".backdrop"), 0.0, 2000.0)
+  opener = css(".opener", showing: "The Cornice")
+  before = tab.bounding_box(opener)
+  tab.finger_down(opener, 100.0, 5.0)
+  tab.finger_move(opener, 100.0, 35.0)
+  tab.finger_up()
+  expect tab.bounding_box(opener).y > before.y and tab.count(css(".blows")) == 0
 }
