@@ -45,7 +45,7 @@ to a picnic by the sea. There are three trails, of about a minute each.
 - **Undo puts the orange back exactly as it was before the slip,** with its marks, its passes and
   the rocks that it had smashed. Whatever happened since is forgotten, so the same presses give the
   same finish as if there had been no slip. The orange waits with "Get ready…", and a hold lasts
-  through that. Pressing the button isn't a hold, and a second finger can tap it.
+  through that. Pressing the button isn't a hold.
 - **A slip that's undone never costs a ribbon.** A run that counted counts again. One that was
   already practice is practice again, even if the slip reached the summit.
 - **The offer lasts until the orange has gone 3 seconds from the mark,** on the run's clock, so a
@@ -73,6 +73,9 @@ to a picnic by the sea. There are three trails, of about a minute each.
 - P or Escape pauses and carries on, B goes back, U undoes that, R starts over, and M mutes. A hold
   lasts through a pause and through going back, but leaving the window pauses and lets go. A key
   that goes down in a menu is that menu's.
+- **A tap presses its button exactly once,** whatever other fingers are doing, and the same goes for
+  choosing a trail. It neither starts a hold nor ends one. A finger presses nothing if it lifts off
+  the button, is interrupted, scrolls or zooms the page, or went down somewhere else.
 
 It's written in Stet, whose pages are experimental. It has only been tried in Chromium.
 
@@ -165,7 +168,8 @@ were checked by eye. The sounds are played in tests, but nobody has listened to 
 - site/src/art draws on the canvas, and can't change a run. Its camera and finish.css divide a large
   window between the picnic and the panel, so change them together, with the size in stage.stet.
 - The rest of site/src is the page. game.stet has its state, keys.stet its keyboard, and app.stet
-  its screens.
+  its screens. taps.stet turns a tap on any button or label into one click, so a button needs only
+  `on.click`.
 
 The page uses Stet's look, icons, dialog, shortcuts, tooltips and data_table. The held key is
 handled by hand, since shortcuts reports presses and not releases. The trails are radio buttons and

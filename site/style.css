@@ -46,6 +46,9 @@ main {
   box-shadow: 0 3px 0 rgb(40 20 30 / 0.25);
 }
 
+/* A finger that lingers would select the words, and that interrupts its tap. */
+button, label { user-select: none; -webkit-user-select: none }
+
 .round { flex: none; width: 3rem; height: 3rem; padding: 0; border: none }
 .round svg { width: 1.3rem; height: 1.3rem }
 

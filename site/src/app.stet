@@ -7,6 +7,7 @@ import ./keys { key_down, key_up }
 import ./pause { Pause }
 import ./sound
 import ./stage { Stage }
+import ./taps { hear_taps }
 import ./title { Title }
 
 // Nothing is saved but a run that has crossed the line and isn't practice, and the mute setting.
@@ -22,7 +23,13 @@ task pause_when_away {
 }
 
 view Page() {
-  <main class="light" tabindex="-1" on.keydown={key_down(event)} on.keyup={key_up(event)}>
+  <main
+    class="light"
+    tabindex="-1"
+    on.mount={hear_taps()}
+    on.keydown={key_down(event)}
+    on.keyup={key_up(event)}
+  >
     <Stage/>
     match game.phase {
       :choosing => <Title/>

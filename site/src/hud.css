@@ -12,7 +12,8 @@
   font-variant-numeric: tabular-nums;
 }
 
-.hud :global(button) { pointer-events: auto }
+/* A finger that strays on a button isn't a swipe, during which the canvas would hear no press. */
+.hud :global(button) { pointer-events: auto; touch-action: none }
 p, h2 { margin: 0 }
 
 header { display: flex; gap: 0.5rem; height: 3rem }

@@ -6,12 +6,7 @@ pub view Practice() {
   <div class="practice" role="status">
     if game.descent.is_practice { <p class="tag paper">"Practice"</p> }
     if game.can_undo {
-      <button
-        class="paper"
-        on.click={game.undo()}
-        // A tap brings no click while another finger is holding the orange.
-        on.pointerup={if event.touch and game.is_held { game.undo() }}
-      >
+      <button class="paper" on.click={game.undo()}>
         <Icon name={icons.undo_2}/>
         "Undo"
       </button>

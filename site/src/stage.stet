@@ -24,6 +24,8 @@ pub view Stage() {
     on.pointermove={}
     on.pointerup={game.release(:pointer(event.id))}
     on.pointercancel={game.release(:pointer(event.id))}
+    // Otherwise a short hold is a click, on whatever has come up under the finger since.
+    on.touchend.prevent={}
     on.contextmenu={event.prevent_default()}
   ></canvas>
 }
