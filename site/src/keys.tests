@@ -1,4 +1,6 @@
 import test_tabs { BrowserTab, css, open_tab, wait }
+import ./practice { expect_practice_finish, hold_down_the_millstream, standing }
+import ./undo { expect_held_finish, hold_to_the_picnic }
 
 with test_tabs
 
@@ -51,4 +53,46 @@ test "a shortcut does its one job on every screen, however long it's held, and n
     tab.key_up(key)
     if screen is :rolling | :paused { expect tab.is_visible("In 50 m") == (key is "r" | "b") }
   }
+}
+
+fn slip_and_pause() -> BrowserTab {
+  tab = hold_down_the_millstream(28s)
+  tab.press("b")
+  tab.key_up("space")
+  tab.press("p")
+  tab
+}
+
+test "a key that goes down in the pause holds the orange after an undo" {
+  set_time_limit(5m)
+  tab = slip_and_pause()
+  tab.key_down(each("space", "down"))
+  tab.press("u")
+  expect tab.is_visible("Get ready…") and tab.is_visible("Rolling")
+  expect_held_finish(tab)
+}
+
+test "Space that goes down and comes up in the pause carries on, and doesn't hold" {
+  set_time_limit(5m)
+  tab = slip_and_pause()
+  tab.press("space")
+  expect not tab.is_visible("Carry on") and tab.is_visible("Bouncing")
+}
+
+test "Space that goes down at the finish holds the orange after B, and then presses nothing" {
+  set_time_limit(5m)
+  tab = hold_down_the_millstream(60s)
+  hold_to_the_picnic(tab)
+  tab.key_up("space")
+  tab.key_down("space")
+  tab.press("b")
+  expect standing(tab) == "The picnic, 74%, 7, Practice"
+  expect tab.is_visible("Get ready…") and tab.is_visible("Rolling")
+  hold_to_the_picnic(tab)
+  tab.focus("Roll again")
+  tab.key_repeat("space")
+  tab.key_up("space")
+  expect tab.is_visible("74% fresh, in 67 mm of coat")
+  expect tab.is_visible("The Millstream, in 65.2 seconds")
+  expect_practice_finish(tab)
 }
