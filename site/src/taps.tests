@@ -32,7 +32,7 @@ fn touch(tab: BrowserTab, button: Str, finger: Int = tapper) {
   tab.finger_down(button, box.width / 2.0, box.height / 2.0, finger: finger)
 }
 
-fn tap(tab: BrowserTab, button: Str) {
+pub fn tap(tab: BrowserTab, button: Str) {
   touch(tab, button)
   tab.finger_up(finger: tapper)
 }

@@ -1,0 +1,140 @@
+import random
+import test_tabs { BrowserTab, css, open_tab }
+import ./taps { tap }
+import ./undo { hold_to_the_picnic }
+
+with test_tabs
+
+type Screen = title | guide | run | pause
+
+fn screen_of(tab: BrowserTab) -> Screen {
+  if tab.is_visible("Got it") { return :guide }
+  if tab.is_visible("Carry on") { return :pause }
+  if tab.count(css(".hud")) == 1 { :run } else { :title }
+}
+
+table buttons_on(screen: Screen) -> List<Text> {
+  :title => ["The Millstream", "How to play", "Drop the orange"]
+  :guide => ["Got it"]
+  :run   => ["Mute", "Go back", "Pause"]
+  :pause => ["Carry on", "Start over", "Choose a trail"]
+}
+
+type Holder = space | down | mouse | finger
+
+// What the player knows of something that's down.
+data Press { has_met_a_run: Bool = false, has_left_window: Bool = false }
+
+fn put_down(tab: BrowserTab, holder: Holder) {
+  match holder {
+    :space | :down => tab.key_down(holder.name)
+    :mouse => {
+      tab.point_at(css("#stage"), 20.0, 300.0)
+      tab.pointer_down()
+    }
+    :finger => tab.finger_down(css("#stage"), 40.0, 300.0)
+  }
+}
+
+fn let_go(tab: BrowserTab, holder: Holder) {
+  match holder {
+    :space | :down => tab.key_up(holder.name)
+    :mouse => tab.pointer_up()
+    :finger => tab.finger_up()
+  }
+}
+
+// Takes one step at random, and notes in `presses` what it did.
+fn wander(tab: BrowserTab, edit presses: Map<Holder, Press>, edit dice: random.Rng) {
+  screen = screen_of(tab)
+  holder = Holder.all[dice.below(Holder.all.size)]
+  is_key = holder is :space | :down
+  match dice.below(20) {
+    0..=7 => if presses.swap_remove(holder) is some(press) {
+      before = tab.texts(css("h1, h2, .tag"))
+      let_go(tab, holder)
+
+      // Only a key that has been in menus all along may press a button.
+      if press.has_met_a_run or not is_key { expect tab.texts(css("h1, h2, .tag")) == before }
+    } else if is_key or screen is :title | :run {
+      put_down(tab, holder)
+      presses[holder] = Press {}
+    }
+    8..=9 => for key in [Holder.space, Holder.down] {
+      if presses.has(key) { tab.key_repeat(key.name) }
+    }
+    10..=13 => tab.press(["p", "escape", "b", "u", "r", "enter"][dice.below(6)])
+    14..=18 => tap(tab, buttons_on(screen)[dice.below(buttons_on(screen).size)])
+    else => {
+      tab.hide()
+      tab.show()
+      for _, edit press in presses { press.has_left_window = true }
+    }
+  }
+}
+
+test "in a run, the orange is held just when a key or a press is down, and the window wasn't left" {
+  set_time_limit(10m)
+  tab = open_tab("/")
+  tab.resize(800, 800)
+  tab.set_frame_rate(10)
+  var dice = random.new(each(1, 2, 3)), presses = Map<Holder, Press>()
+  for _ in 0..300 {
+    wander(tab, edit presses, edit dice)
+    if screen_of(tab) != :run { continue }
+
+    for _, edit press in presses { press.has_met_a_run = true }
+    is_held = presses.any((_, press) => not press.has_left_window)
+    expect tab.texts(css(".control strong")) == [if is_held { "Rolling" } else { "Bouncing" }]
+  }
+}
+
+test "a key holds from whichever menu it went down in, however the run then starts or carries on" {
+  set_time_limit(10m)
+  key = each("space", "down")
+  tab = open_tab("/")
+  tab.resize(800, 1000)
+  tab.set_frame_rate(10)
+
+  // Each is the way to a menu, and then the way from there to a run. Keys are in lower case.
+  ways: List<(Str, Str)> = [
+    ("", "Drop the orange"),
+    ("p, Choose a trail", "enter"),
+    ("p, Choose a trail, How to play", "escape, Drop the orange"),
+    ("p", "p"),
+    ("p", "escape"),
+    ("p", "Carry on"),
+    ("p", "r"),
+    ("p", "b"),
+    ("b, p", "u"),
+    ("finish", "b"),
+    ("finish", "Try the home stretch"),
+    ("finish", "Roll again"),
+  ]
+
+  for (to_menu, to_run) in ways {
+    go(tab, to_menu)
+    tab.key_down(key)
+    tab.key_repeat(key)
+    go(tab, to_run)
+    expect screen_of(tab) == :run and tab.is_visible("Rolling")
+
+    // The key is now the run's, even back in a menu.
+    tab.press("p")
+    tab.key_repeat(key)
+    tab.key_up(key)
+    expect screen_of(tab) == :pause
+    tab.press("p")
+    expect tab.is_visible("Bouncing")
+  }
+}
+
+fn go(tab: BrowserTab, steps: Str) {
+  for step in steps.split_text(", ") {
+    match step {
+      "" => {}
+      "finish" => hold_to_the_picnic(tab)
+      else => if step == step.lower_ascii() { tab.press(step) } else { tap(tab, step) }
+    }
+  }
+}
