@@ -71,8 +71,12 @@ to a picnic by the sea. There are three trails, of about a minute each.
   panel. On a phone that's on its side, the cutaway's picture and the buttons need no scrolling.
   An open hazard may make the panel scroll, but never sideways.
 - P or Escape pauses and carries on, B goes back, U undoes that, R starts over, and M mutes. A hold
-  lasts through a pause and through going back, but leaving the window pauses and lets go. A key
-  that goes down in a menu is that menu's.
+  lasts through a pause and through going back, but leaving the window pauses and lets go.
+- **In a run, the orange is held just when Space, ↓ or a press that began on the slope is down,**
+  unless the window has been left since. A key counts on whichever screen it went down, and once it
+  has held in a run, letting it go presses no button. Space that goes down and comes up in a menu
+  presses the focused button. A key that goes down with Command doesn't hold, since a Mac wouldn't
+  report that it had come up.
 - **A tap presses its button exactly once,** whatever other fingers are doing, and the same goes for
   choosing a trail. It neither starts a hold nor ends one. A finger presses nothing if it lifts off
   the button, is interrupted, scrolls or zooms the page, or went down somewhere else.

@@ -33,6 +33,9 @@ pub var gains = Gains {}
 var grips = Set<Grip>()
 pub live is_held = not @grips.is_empty()
 
+// The grips that began in a menu, with no run since. The menu may act on these too.
+var menu_grips = Set<Grip>()
+
 // Frames don't line up with steps, so the orange is drawn partway from its last place to its new
 // one.
 var previous_body = @run.body
@@ -61,7 +64,12 @@ pub fn choose(chosen: Trail) {
 pub fn start() {
   sound.wake()
   choose(@trail)
+  roll()
+}
+
+fn roll() {
   @phase = :rolling
+  @menu_grips = Set<Grip>()
 }
 
 pub fn pause() {
@@ -70,7 +78,7 @@ pub fn pause() {
 
 pub fn resume() {
   if @phase != :paused { return }
-  @phase = :rolling
+  roll()
   get_ready()
 }
 
@@ -96,7 +104,7 @@ fn go_back_to(mark: Int) {
   @previous_body = @run.body
   @unspent_seconds = 0.0
   @eye_level = wanted_eye_level()
-  @phase = :rolling
+  roll()
   get_ready()
 }
 
@@ -108,7 +116,7 @@ pub fn undo() {
   @previous_body = frame.previous_body
   @unspent_seconds = frame.unspent_seconds
   @eye_level = frame.eye_level
-  @phase = :rolling
+  roll()
   get_ready()
 }
 
@@ -119,13 +127,22 @@ pub action get_ready() {
   await sleep(1s)
 }
 
-pub fn is_gripped_by(grip: Grip) -> Bool { @grips.has(grip) }
+pub fn belongs_to_menu(grip: Grip) -> Bool { @menu_grips.has(grip) }
 
-pub fn press(grip: Grip) { @grips.add(grip) }
+pub fn press(grip: Grip) {
+  @grips.add(grip)
+  if @phase != :rolling { @menu_grips.add(grip) }
+}
 
-pub fn release(grip: Grip) { @grips.swap_remove(grip) }
+pub fn release(grip: Grip) {
+  @grips.swap_remove(grip)
+  @menu_grips.swap_remove(grip)
+}
 
-pub fn release_all() { @grips = Set<Grip>() }
+pub fn release_all() {
+  @grips = Set<Grip>()
+  @menu_grips = Set<Grip>()
+}
 
 pub fn advance(seconds: F64) {
   if @phase is :choosing | :paused or get_ready.running { return }

@@ -138,3 +138,18 @@ fn go(tab: BrowserTab, steps: Str) {
     }
   }
 }
+
+test "↓ still chooses a trail, and with Command it leaves no hold behind" {
+  tab = open_tab("/")
+  tab.focus("The Goat Track")
+  tab.press("down")
+  expect tab.is_checked("The Millstream")
+
+  tab.click("How to play")
+  tab.key_down("meta")
+  tab.key_down("down")
+  tab.key_up("meta")
+  tab.click("Got it")
+  tab.click("Drop the orange")
+  expect tab.is_visible("Bouncing")
+}

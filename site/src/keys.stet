@@ -29,12 +29,11 @@ live commands: List<Command<Action>> = if game.phase == :choosing {
 var listener = shortcuts.Listener()
 
 pub fn key_down(event: KeyEvent) {
-  // A key that's still down in a pause or at the picnic goes on repeating, and would press a button
-  // or scroll the cutaway away.
-  is_still_down = game.is_gripped_by(:key(event.key))
-  if is_still_down or (game.phase == :rolling and hold_keys.has(event.key)) {
-    event.prevent_default()
-    game.press(:key(event.key))
+  // A Mac never reports that a key has come up while Command is down, so that hold would stick.
+  if hold_keys.has(event.key) and not event.meta {
+    // A repeat isn't a press, or it would take hold again after leaving the window has let go.
+    if not event.repeat { game.press(:key(event.key)) }
+    keep_from_menu(event)
     return
   }
 
@@ -51,7 +50,13 @@ pub fn key_down(event: KeyEvent) {
 }
 
 pub fn key_up(event: KeyEvent) {
-  // Some browsers press a focused button when Space comes up.
-  if game.is_gripped_by(:key(event.key)) { event.prevent_default() }
+  if not hold_keys.has(event.key) { return }
+  keep_from_menu(event)
   game.release(:key(event.key))
+}
+
+// A key that has held in a run may still be down in a pause or at the picnic. It would scroll the
+// cutaway away as it repeats, or press a button as it comes up.
+fn keep_from_menu(event: KeyEvent) {
+  if not game.belongs_to_menu(:key(event.key)) { event.prevent_default() }
 }
