@@ -84,7 +84,11 @@ class Tab {
   }
 
   // This is the default size in the browser's settings, and not the zoom.
-  set_font_size(standard) { return this.send("Page.setFontSizes", { fontSizes: { standard } }) }
+  async set_font_size(standard) {
+    await this.send("Page.setFontSizes", { fontSizes: { standard } })
+    const is_set = size => getComputedStyle(document.documentElement).fontSize === `${size}px`
+    await this.wait_until(is_set, standard)
+  }
 
   // Drops the orange, and holds it from the first step.
   async hold_down(trail) {
