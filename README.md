@@ -70,6 +70,9 @@ to a picnic by the sea. There are three trails, of about a minute each.
 - In a window of 1280 by 800 or more, the orange and its picnic are in view beside the finish's
   panel. On a phone that's on its side, the cutaway's picture and the buttons need no scrolling.
   An open hazard may make the panel scroll, but never sideways.
+- In a window of 1280 by 800 or more, the cutaway's picture is at least 200 pixels wide with any
+  browser font from 16 to 24. Above 16, the panel may cover the picnic and scroll down, and "Roll
+  again" and "Choose a trail" stay in view.
 - P or Escape pauses and carries on, B goes back, U undoes that, R starts over, and M mutes. A hold
   lasts through a pause and through going back, but leaving the window pauses and lets go.
 - **In a run, the orange is held just when Space, ↓ or a press that began on the slope is down,**

@@ -107,8 +107,10 @@ footer { display: flex; flex-wrap: wrap; align-items: center; gap: 0.6rem }
   .blows .layers li { white-space: normal }
 }
 
-/* Where the panel has to scroll, its buttons stay in reach, and don't hide what's scrolled to. */
-@media (max-width: 640px), (max-height: 700px) {
+/* Where the panel has to scroll, its buttons stay in reach, and don't hide what's scrolled to. The
+   last condition is a large window whose font is above 16 pixels. */
+@media (max-width: 640px), (max-height: 700px),
+  (min-width: 1280px) and (min-height: 800px) and (width < calc(100vw + 1em - 16.5px)) {
   .backdrop { scroll-padding-bottom: 6rem }
   footer { position: sticky; bottom: -0.75rem; margin-block: -0.6rem; padding-block: 0.6rem; background: var(--paper) }
 }
@@ -131,15 +133,16 @@ footer { display: flex; flex-wrap: wrap; align-items: center; gap: 0.6rem }
   footer { grid-column: 1 / -1; margin-top: 0 }
 }
 
-/* A large window keeps its left 40% for the picnic, where stage.stet points the camera. The panel
-   is set closer there, so that it still fits when every side's layers take two lines. */
+/* A large window keeps its left 40% for the picnic, where stage.stet points the camera, unless a
+   larger font needs some of that. The panel is set closer there, so that it still fits when every
+   side's layers take two lines. */
 @media (min-width: 1280px) and (min-height: 800px) {
-  .backdrop { padding-left: calc(40% + 0.75rem) }
+  .backdrop { padding-left: min(40% + 0.75rem, 100% - 47.25rem) }
   .finish { gap: 0.7rem; padding: 1.2rem }
   header { flex-wrap: nowrap }
   h1 { font-size: 1.6rem }
   .ribbons { flex: 0 0 20rem; font-size: 0.95rem }
-  .cutaway { grid-template-columns: minmax(0, 1fr) minmax(30rem, 60%); gap: 0.7rem }
+  .cutaway { grid-template-columns: minmax(200px, 1fr) minmax(0, max(30rem, 60%)); gap: 0.7rem }
   .cutaway :global(table) { font-size: 0.875rem; line-height: 1.25 }
   .cutaway :global(td) { padding-block: 0.3rem }
 }
