@@ -107,7 +107,7 @@ class Tab {
 }
 
 // Calls `steps` with a tab that shows the title, in a small window where frames are quick to draw.
-export async function with_game(steps, flags = []) {
+export async function with_game(steps) {
   const server = await serve(process.env.SITE)
   const profile = await mkdtemp(join(tmpdir(), "long-way-down-"))
 
@@ -115,7 +115,7 @@ export async function with_game(steps, flags = []) {
   const sandbox = process.getuid?.() === 0 ? ["--no-sandbox"] : []
   const browser = spawn(
     process.env.CHROME_PATH ?? "chromium",
-    ["--headless", "--remote-debugging-pipe", `--user-data-dir=${profile}`, ...sandbox, ...flags],
+    ["--headless", "--remote-debugging-pipe", `--user-data-dir=${profile}`, ...sandbox],
     { stdio: ["ignore", "ignore", "ignore", "pipe", "pipe"] },
   )
 
