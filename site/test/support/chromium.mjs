@@ -40,10 +40,15 @@ function connect(browser) {
   })
 }
 
-// This runs in the page, ahead of the game. Each frame then lasts as long as the game allows.
+// This runs in the page, ahead of the game. Each frame then lasts as long as the game allows, or
+// takes no time while `window.is_frozen`.
 function hurry_frames() {
   const request = requestAnimationFrame
-  window.requestAnimationFrame = callback => request(time => callback(time * 1000))
+  let now = 0
+  window.requestAnimationFrame = callback => request(time => {
+    if (!window.is_frozen) now = time * 1000
+    callback(now)
+  })
 }
 
 class Tab {
@@ -113,9 +118,10 @@ export async function with_game(steps) {
 
   // Chromium can't have its sandbox as root.
   const sandbox = process.getuid?.() === 0 ? ["--no-sandbox"] : []
+  const flags = ["--headless", "--remote-debugging-pipe", "--disable-gpu-process-crash-limit"]
   const browser = spawn(
     process.env.CHROME_PATH ?? "chromium",
-    ["--headless", "--remote-debugging-pipe", `--user-data-dir=${profile}`, ...sandbox],
+    [...flags, ...sandbox, `--user-data-dir=${profile}`],
     { stdio: ["ignore", "ignore", "ignore", "pipe", "pipe"] },
   )
 
