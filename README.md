@@ -73,6 +73,7 @@ to a picnic by the sea. There are three trails, of about a minute each.
 - In a window of 1280 by 800 or more, the cutaway's picture is at least 200 pixels wide with any
   browser font from 16 to 24. Above 16, the panel may cover the picnic and scroll down, and "Roll
   again" and "Choose a trail" stay in view.
+- If the browser resets its graphics, every picture is back within a second of its recovery.
 - P or Escape pauses and carries on, B goes back, U undoes that, R starts over, and M mutes. A hold
   lasts through a pause and through going back, but leaving the window pauses and lets go.
 - **In a run, the orange is held just when Space, ↓ or a press that began on the slope is down,**

@@ -16,8 +16,11 @@ pub const ribbon_terms =
 pub view Section(orange: Orange, blow: Blow?, label: Str) {
   var pen: CanvasRenderingContext2D? = none
 
+  // A browser that resets its graphics gives the canvas back blank.
+  var resets = 0
+
   task repaint {
-    restart on @pen, orange, blow
+    restart on @pen, @resets, orange, blow
 
     pen_in_hand = @pen else return
     pen_in_hand.set_transform(pixels_per_unit, 0, 0, pixels_per_unit, 0, 0)
@@ -30,7 +33,10 @@ pub view Section(orange: Orange, blow: Blow?, label: Str) {
     height={(extent * pixels_per_unit).to_fixed(0)}
     role="img"
     aria-label={label}
-    on.mount={@pen = element.get_context("2d")}
+    on.mount={
+      @pen = element.get_context("2d")
+      element.on_contextrestored(_ => @resets += 1)
+    }
   ></canvas>
 }
 
