@@ -1,4 +1,4 @@
-import test_tabs { css, open_tab, wait }
+import test_tabs { BrowserTab, css, open_tab, wait }
 import ./finish { is_inside }
 
 with test_tabs
@@ -69,6 +69,23 @@ test "the guide explains Undo, and lists its key" {
   expect tab.has_text(css("dialog"), "U or “Undo” puts the orange where it was")
   expect tab.texts(css("dialog footer small"))
     == ["P pauses, B goes back, U is Undo, R starts over, M mutes."]
+}
+
+// Whether each line of the guide's list of keys begins with a key, and no word runs out of it.
+fn breaks_between_entries(tab: BrowserTab) -> Bool {
+  list = tab.bounding_box(css("dialog footer small"))
+  keys = tab.bounding_boxes(css("dialog footer kbd"))
+  keys.all(key => keys.any(first => first.y == key.y and first.x.is_near(list.x, 1.0)))
+    and keys.any(key => key.y + 1.5 * key.height > list.y + list.height)
+    and not tab.overflows_horizontally(css("dialog footer, dialog footer small"))
+}
+
+test "the guide keeps each key on the same line as its job" {
+  tab = open_tab("/")
+  tab.click("How to play")
+  (width, height) = each((1280, 800), (800, 370), (360, 700))
+  tab.resize(width, height)
+  expect breaks_between_entries(tab)
 }
 
 test "the keyboard alone can find out what the marks beside a trail mean" {
