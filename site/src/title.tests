@@ -88,6 +88,20 @@ test "the guide keeps each key on the same line as its job" {
   expect breaks_between_entries(tab)
 }
 
+// From 560 up, the guide gets no wider.
+test "at any width, the guide's list of keys breaks only between its entries" {
+  set_time_limit(2m)
+  tab = open_tab("/")
+  tab.click("How to play")
+  var broken = List<Int>()
+  for width in 360..=560 by 4 {
+    tab.resize(width, 700)
+    if not breaks_between_entries(tab) { broken.push(width) }
+  }
+
+  expect broken.size == 0
+}
+
 test "the keyboard alone can find out what the marks beside a trail mean" {
   tab = open_tab("/")
   tab.press("tab")
