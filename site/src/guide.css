@@ -7,6 +7,7 @@ ul { padding-left: 1.2rem }
 footer { position: sticky; bottom: 0; padding-block: 0.7rem; border-top: 1px solid var(--border); background: var(--paper) }
 footer.row { flex-wrap: nowrap }
 footer button { flex: none }
+footer span { white-space: nowrap }
 
 .ribbons { padding-left: 0 }
 .ribbons li { display: flex; align-items: center; gap: 0.5rem }

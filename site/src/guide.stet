@@ -64,8 +64,11 @@ pub view Guide(on.close) {
       </ul>
       <footer class="row">
         <small>
-          <kbd>"P"</kbd> " pauses, " <kbd>"B"</kbd> " goes back, " <kbd>"U"</kbd> " is Undo, "
-          <kbd>"R"</kbd> " starts over, " <kbd>"M"</kbd> " mutes."
+          <span><kbd>"P"</kbd> " pauses,"</span> " "
+          <span><kbd>"B"</kbd> " goes back,"</span> " "
+          <span><kbd>"U"</kbd> " is Undo,"</span> " "
+          <span><kbd>"R"</kbd> " starts over,"</span> " "
+          <span><kbd>"M"</kbd> " mutes."</span>
         </small>
         <button class="primary end" on.click={on.close()}>"Got it"</button>
       </footer>
