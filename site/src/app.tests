@@ -64,7 +64,7 @@ test "an orange goes on rolling after a pause, if Space was never let go" {
   expect tab.is_visible("Rolling")
 }
 
-type Holder = space | down | mouse | finger
+pub type Holder = space | down | mouse | finger
 
 fn take_hold(tab: BrowserTab, holder: Holder) {
   match holder {
@@ -81,7 +81,7 @@ fn take_hold(tab: BrowserTab, holder: Holder) {
   }
 }
 
-fn let_go(tab: BrowserTab, holder: Holder) {
+pub fn let_go(tab: BrowserTab, holder: Holder) {
   match holder {
     :space | :down => tab.key_up(holder.name)
     :mouse => tab.pointer_up()

@@ -1,26 +1,18 @@
 import random
 import test_tabs { BrowserTab, css, open_tab }
+import ./app { Holder, let_go }
+import ./keys { Screen, screen_of }
 import ./taps { tap }
 import ./undo { hold_to_the_picnic }
 
 with test_tabs
 
-type Screen = title | guide | run | pause
-
-fn screen_of(tab: BrowserTab) -> Screen {
-  if tab.is_visible("Got it") { return :guide }
-  if tab.is_visible("Carry on") { return :pause }
-  if tab.count(css(".hud")) == 1 { :run } else { :title }
-}
-
 table buttons_on(screen: Screen) -> List<Text> {
-  :title => ["The Millstream", "How to play", "Drop the orange"]
-  :guide => ["Got it"]
-  :run   => ["Mute", "Go back", "Pause"]
-  :pause => ["Carry on", "Start over", "Choose a trail"]
+  :title   => ["The Millstream", "How to play", "Drop the orange"]
+  :guide   => ["Got it"]
+  :rolling => ["Mute", "Go back", "Pause"]
+  :paused  => ["Carry on", "Start over", "Choose a trail"]
 }
-
-type Holder = space | down | mouse | finger
 
 // What the player knows of something that's down.
 data Press { has_met_a_run: Bool = false, has_left_window: Bool = false }
@@ -36,14 +28,6 @@ fn put_down(tab: BrowserTab, holder: Holder) {
   }
 }
 
-fn let_go(tab: BrowserTab, holder: Holder) {
-  match holder {
-    :space | :down => tab.key_up(holder.name)
-    :mouse => tab.pointer_up()
-    :finger => tab.finger_up()
-  }
-}
-
 // Takes one step at random, and notes in `presses` what it did.
 fn wander(tab: BrowserTab, edit presses: Map<Holder, Press>, edit dice: random.Rng) {
   screen = screen_of(tab)
@@ -56,7 +40,7 @@ fn wander(tab: BrowserTab, edit presses: Map<Holder, Press>, edit dice: random.R
 
       // Only a key that has been in menus all along may press a button.
       if press.has_met_a_run or not is_key { expect tab.texts(css("h1, h2, .tag")) == before }
-    } else if is_key or screen is :title | :run {
+    } else if is_key or screen is :title | :rolling {
       put_down(tab, holder)
       presses[holder] = Press {}
     }
@@ -81,7 +65,7 @@ test "in a run, the orange is held just when a key or a press is down, and the w
   var dice = random.new(each(1, 2, 3)), presses = Map<Holder, Press>()
   for _ in 0..300 {
     wander(tab, edit presses, edit dice)
-    if screen_of(tab) != :run { continue }
+    if screen_of(tab) != :rolling { continue }
 
     for _, edit press in presses { press.has_met_a_run = true }
     is_held = presses.any((_, press) => not press.has_left_window)
@@ -117,13 +101,13 @@ test "a key holds from whichever menu it went down in, however the run then star
     tab.key_down(key)
     tab.key_repeat(key)
     go(tab, to_run)
-    expect screen_of(tab) == :run and tab.is_visible("Rolling")
+    expect screen_of(tab) == :rolling and tab.is_visible("Rolling")
 
     // The key is now the run's, even back in a menu.
     tab.press("p")
     tab.key_repeat(key)
     tab.key_up(key)
-    expect screen_of(tab) == :pause
+    expect screen_of(tab) == :paused
     tab.press("p")
     expect tab.is_visible("Bouncing")
   }

@@ -4,7 +4,7 @@ import ./undo { expect_held_finish, hold_to_the_picnic }
 
 with test_tabs
 
-type Screen = title | guide | rolling | paused
+pub type Screen = title | guide | rolling | paused
 
 // Loads the page afresh. A run is left far enough along to tell it from a new one.
 fn go_to(tab: BrowserTab, screen: Screen) {
@@ -17,7 +17,7 @@ fn go_to(tab: BrowserTab, screen: Screen) {
   if screen == :paused { tab.click("Pause") }
 }
 
-fn screen_of(tab: BrowserTab) -> Screen {
+pub fn screen_of(tab: BrowserTab) -> Screen {
   if tab.is_visible("Got it") { return :guide }
   if tab.is_visible("Carry on") { return :paused }
   if tab.count(css(".hud")) == 1 { :rolling } else { :title }
@@ -30,7 +30,7 @@ table screen_after(screen: Screen, key: Str) -> Screen {
   _        | _                             => screen
 }
 
-fn is_muted(tab: BrowserTab) -> Bool { tab.stored(:local, "muted") == "true" }
+pub fn is_muted(tab: BrowserTab) -> Bool { tab.stored(:local, "muted") == "true" }
 
 test "a shortcut does its one job on every screen, however long it's held, and not with Ctrl" {
   set_time_limit(5m)

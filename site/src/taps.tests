@@ -1,4 +1,5 @@
 import test_tabs { BoundingBox, BrowserTab, css, open_blank_tab, wait }
+import ./keys { is_muted }
 import ./practice { standing }
 import ./undo { expect_held_finish, expect_to_wait_at, hold_to_the_picnic, position }
 
@@ -36,8 +37,6 @@ pub fn tap(tab: BrowserTab, button: Str) {
   touch(tab, button)
   tab.finger_up(finger: tapper)
 }
-
-fn is_muted(tab: BrowserTab) -> Bool { tab.stored(:local, "muted") == "true" }
 
 test "a second finger undoes a slip, whichever finger lifts first" {
   set_time_limit(5m)
