@@ -13,9 +13,6 @@ to a picnic by the sea. There are three trails, of about a minute each.
   from different runs. A logbook from before these rules keeps even a ribbon won under 55%.
 - **The finish shows only this run's ribbons,** and marks with "New" each that the trail didn't
   have. It says "Your best on this trail" just for a trail's first finish, or a strictly fresher one.
-- **A limit: a damaged logbook counts as empty as a whole,** since the page never writes one. Its
-  text stays in the browser's local storage under `logbook` until the next finish moves it to
-  `logbook.unread`.
 
 ## Going back, and practice
 
@@ -84,13 +81,24 @@ to a picnic by the sea. There are three trails, of about a minute each.
 - **A tap presses its button exactly once,** whatever other fingers are doing, and the same goes for
   choosing a trail. It neither starts a hold nor ends one. A finger presses nothing if it lifts off
   the button, is interrupted, scrolls or zooms the page, or went down somewhere else.
+- At any size, the list of keys in "How to play" breaks only between its entries.
 
-It's written in Stet, whose pages are experimental. It has only been tried in Chromium.
+It's written in Stet, whose pages are experimental. It has only been tried in Chromium, and its
+touch screen was emulated.
 
-    stet run --watch    # serves it at http://127.0.0.1:8080
-    stet test           # needs Node 22.15 or later, and Chromium
+    stet run --watch      # serves it at http://127.0.0.1:8080
+    stet test --scripts   # needs Node 22.15 or later, and Chromium
     stet prove
-    stet release        # writes the site to site/dist
+    stet release          # writes the site to site/dist
+
+## Limits
+
+- A damaged logbook counts as empty, as a whole, without a word on the page. The page never writes
+  one. Its text stays in the browser's local storage under `logbook` until the next finish moves it
+  to `logbook.unread`.
+- Windows under 360 wide, and high-contrast themes, aren't catered for.
+- The letter keys need a Latin keyboard layout.
+- A browser that's killed just after a finish may lose that run.
 
 ## The rules that it keeps
 
@@ -150,6 +158,7 @@ reload. A ribbon that's been won can still be lost in these ways:
 - The browser's storage is full or blocked. The page says that it couldn't save, and the run may be
   gone after a reload.
 - The saved logbook is damaged, and so counts as empty.
+- The browser is killed just after the finish.
 - Two tabs finish within a few milliseconds, and one of those runs is lost. Otherwise a run is added
   to whatever another tab has saved.
 
@@ -160,6 +169,12 @@ sounds, and replays from each mark. Page tests cover the keys, mouse and touch, 
 pause, the shortcuts in each dialog, going back, undoing and practice, the lists of blows, old and
 damaged logbooks, phone sizes, and what's in view at the finish. The scenery and the hints' words
 were checked by eye. The sounds are played in tests, but nobody has listened to them.
+
+The rules for taps and for the hold are only tested. Every button outside the finish is tapped in
+eight ways, alone and beside another finger, and compared with a click, and a hazard's button at the
+finish is tapped in those ways too. Random keys, presses and departures from the window are compared
+with what's down. No test covers a finger that zooms the page. Two scripts in site/test drive the
+built site in Chromium, to change the browser's font and to reset its graphics.
 
 ## The code
 

@@ -1,5 +1,7 @@
 # Reviews
 
+Bugs 1 to 4 have since been fixed, and README.md has the owner's answer to each question below.
+
 ## 2027-01-09, of d341dc1
 
 Two bugs, both on a touch screen. They were seen in the built site, in Chromium with an emulated
