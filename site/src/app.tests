@@ -1,13 +1,7 @@
-import test_tabs { BrowserTab, css, open_blank_tab, open_tab, wait }
+import test_tabs { BrowserTab, css, open_blank_tab, wait }
+import ./helpers/player { Holder, let_go, start_rolling }
 
 with test_tabs
-
-pub fn start_rolling() -> BrowserTab {
-  tab = open_tab("/")
-  tab.set_frame_rate(10)
-  tab.click("Drop the orange")
-  tab
-}
 
 test "the orange rolls while a key is held, and bounces once it's let go" {
   tab = start_rolling()
@@ -64,8 +58,6 @@ test "an orange goes on rolling after a pause, if Space was never let go" {
   expect tab.is_visible("Rolling")
 }
 
-pub type Holder = space | down | mouse | finger
-
 fn take_hold(tab: BrowserTab, holder: Holder) {
   match holder {
     :space | :down => tab.key_down(holder.name)
@@ -78,14 +70,6 @@ fn take_hold(tab: BrowserTab, holder: Holder) {
       tab.finger_down(css("#stage"), 900.0, 200.0)
       tab.finger_move(css("#stage"), 940.0, 200.0)
     }
-  }
-}
-
-pub fn let_go(tab: BrowserTab, holder: Holder) {
-  match holder {
-    :space | :down => tab.key_up(holder.name)
-    :mouse => tab.pointer_up()
-    :finger => tab.finger_up()
   }
 }
 

@@ -1,6 +1,10 @@
-import test_tabs { BoundingBox, BrowserTab, becomes_true, css, open_tab, wait }
-import ./app { start_rolling }
-import ./hud { color_in_section }
+import test_tabs { BrowserTab, css, open_tab, wait }
+import ./helpers/expected { expect_blows_to_add_up, held_through_the_rapids }
+import ./helpers/player { follow_hints, run_down, start_rolling, wait_for_picnic }
+import ./helpers/readings {
+  all_blows, blows_at, color_in_section, is_above_buttons, is_inside, records, ribbons_marked_new,
+  ribbons_won,
+}
 import ./rules/material { Material }
 import ./rules/orange { Orange }
 import ./rules/trails { Trail, follow }
@@ -8,40 +12,6 @@ import ./rules/trails { Trail, follow }
 with test_tabs
 
 const too_bruised = "Too bruised for ribbons: they need 55% fresh."
-
-pub fn wait_for_picnic(tab: BrowserTab) {
-  expect becomes_true(40s, () => tab.is_visible("Roll again"))
-}
-
-// Goes from the title to the finish, with the button held all the way or never.
-pub fn run_down(tab: BrowserTab, trail: Trail, is_held: Bool) {
-  tab.set_frame_rate(10)
-  tab.click(trail.title)
-  tab.click("Drop the orange")
-  if is_held { tab.key_down("space") }
-  wait(55s)
-  wait_for_picnic(tab)
-  if is_held { tab.key_up("space") }
-}
-
-pub fn ribbons_won(tab: BrowserTab) -> List<Text> { tab.texts(css(".ribbons li.won strong")) }
-
-pub fn ribbons_marked_new(tab: BrowserTab) -> List<Text> {
-  expect tab.texts(css(".new")).all(mark => mark == "New")
-  tab.texts(css(".ribbons li:has(.new) strong"))
-}
-
-// The freshness and the won ribbons that the title shows for each trail.
-pub fn records(tab: BrowserTab) -> List<Text> {
-  List.filled_by(3, index => {
-    row = ".trail:nth-child({index + 1})"
-    won = ["Flawless", "Easy peeler", "Still chilled"].filter(title => {
-      tab.count(css("{row} .rosette.won[aria-label='{title}: won']")) == 1
-    })
-
-    (tab.texts(css("{row} .best")) + won.map(title => "{title}")).join(", ")
-  })
-}
 
 table painted(material: Material?) -> (Int, Int, Int) {
   some(:snow) => (0xf6, 0xfb, 0xff)
@@ -157,19 +127,6 @@ test "an orange that's never held is bare marmalade, and the next one starts fre
   expect tab.texts(css(".freshness")) == ["100% fresh"] and tab.is_visible("In 50 m")
 }
 
-// Plays on to the finish as the hints say. It looks at them, and calls `watch`, at each `interval`.
-pub fn follow_hints(tab: BrowserTab, interval: Duration, watch: fn()) {
-  var is_down = false
-  while tab.count(css(".finish")) == 0 {
-    should_hold = not tab.texts(css(".hint")).any(hint => hint.contains("Let go"))
-    if should_hold and not is_down { tab.key_down("space") }
-    if is_down and not should_hold { tab.key_up("space") }
-    is_down = should_hold
-    watch()
-    wait(interval)
-  }
-}
-
 test "doing what the guide says wins the ribbons, which are still there after a reload" {
   set_time_limit(10m)
   tab = start_rolling()
@@ -278,11 +235,6 @@ test "one damaged entry empties the logbook, and the next finish puts its text a
   expect records(tab) == ["0%", "", ""] and tab.stored(:local, "logbook.unread") == damaged
 }
 
-pub fn is_inside(box: BoundingBox, width: Int, height: Int) -> Bool {
-  is_across = box.x >= 0.0 and box.x + box.width <= F64(width)
-  is_across and box.y >= 0.0 and box.y + box.height <= F64(height)
-}
-
 fn stage_color(tab: BrowserTab, x: F64, y: F64) -> (Int, Int, Int) {
   color = tab.color_at(css("#stage"), x, y)
   (color.r, color.g, color.b)
@@ -352,11 +304,6 @@ test "the panel still fits beside the picnic when the orange has dozens of layer
   expect_to_reach(tab, ".blows tbody tr", all_blows(tab).sum(blows => blows.size))
 }
 
-// Whether all of a box is on the screen, and clear of the strip that has the buttons.
-pub fn is_above_buttons(tab: BrowserTab, box: BoundingBox, width: Int) -> Bool {
-  is_inside(box, width, tab.bounding_box(css("footer")).y.ceil().to_int_clamped())
-}
-
 test "a phone on its side shows the whole cutaway and the buttons, and scrolls to the rest" {
   set_time_limit(5m)
   (trail, is_held, hazards) = each((Trail.goat_track, false, 5), (Trail.millstream, true, 6))
@@ -387,43 +334,6 @@ test "a phone on its side shows the whole cutaway and the buttons, and scrolls t
     expect seen.size == 8 + hazards
     tab.scroll_by(css(".section"), 0.0, -2000.0)
   }
-}
-
-// Opens a hazard, reads each of its blows as a line of text, and closes it again.
-pub fn blows_at(tab: BrowserTab, hazard: Str) -> List<Text> {
-  opener = css(".opener strong", text: hazard)
-  tab.click(opener)
-  expect tab.texts(css(".blows h2")) == [hazard]
-  blows = tab.texts(css(".blows td")).chunks(5).map(cells => cells.join(" | "))
-  expect tab.has_text(css(".blows"), "Cleared") == blows.is_empty()
-  tab.click(opener)
-  expect tab.count(css(".blows")) == 0
-  blows
-}
-
-pub fn all_blows(tab: BrowserTab) -> List<List<Text>> {
-  tab.texts(css(".opener strong")).map(hazard => blows_at(tab, hazard))
-}
-
-pub const held_through_the_rapids: List<Text> = [
-  "6 | 8 mm snow 2 mm baked mud | 21 | 19 | stopped",
-  "8 | 2 mm snow 5 mm baked mud | 27 | 19 | stopped",
-  "5 | 8 mm snow 2 mm baked mud | 21 | 19 | stopped",
-  "6 | 8 mm snow 1 mm baked mud | 17 | 19 | 2",
-  "3 | 9 mm snow 1 mm baked mud | 18 | 19 | 1",
-  "6 | 6 mm snow | 11 | 19 | 8",
-]
-
-pub fn expect_blows_to_add_up(tab: BrowserTab) {
-  listed = all_blows(tab).flat_map(blows => blows)
-  totals = List.filled_by(8, index => {
-    listed
-      .filter(blow => blow.starts_with("{index + 1} |") and not blow.ends_with("stopped"))
-      .sum(blow => blow.cut_last(' ').1?.to_int() else panic("a bruise isn't a number"))
-  })
-
-  expect tab.texts(css(".cutaway td:last-child"))
-    == totals.map(total => if total == 0 { "none" } else { "{total}" })
 }
 
 test "a hazard opens to list its blows, and they add up to the cutaway's bruises" {

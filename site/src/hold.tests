@@ -1,9 +1,7 @@
 import random
 import test_tabs { BrowserTab, css, open_tab }
-import ./app { Holder, let_go }
-import ./keys { Screen, screen_of }
-import ./taps { tap }
-import ./undo { hold_to_the_picnic }
+import ./helpers/player { Holder, hold_to_the_picnic, let_go, tap }
+import ./helpers/screens { Screen, screen_of }
 
 with test_tabs
 

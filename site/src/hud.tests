@@ -1,18 +1,8 @@
-import test_tabs { BrowserTab, becomes_true, css, open_tab, wait }
-import ./app { start_rolling }
-import ./finish { is_inside, wait_for_picnic }
+import test_tabs { becomes_true, css, open_tab, wait }
+import ./helpers/player { start_rolling, wait_for_picnic }
+import ./helpers/readings { color_in_section, is_inside }
 
 with test_tabs
-
-// The color at a distance from a section's center, in the units of art/section.stet, toward the
-// middle of a side. Sides count from 1 here, as they do on the page.
-pub fn color_in_section(tab: BrowserTab, side: Int, distance: F64) -> (Int, Int, Int) {
-  size = tab.bounding_box(css(".section")).width
-  angle = (F64(side - 1) * 45.0).to_radians()
-  (x, y) = (150.0 + distance * angle.sin(), 150.0 - distance * angle.cos())
-  color = tab.color_at(css(".section"), x * size / 300.0, y * size / 300.0)
-  (color.r, color.g, color.b)
-}
 
 const short_red = (0xc9, 0x2a, 0x2a)
 const ready_green = (0xcd, 0xec, 0xcf)

@@ -1,10 +1,10 @@
-import test_tabs { BrowserTab, css, open_tab, wait }
-import ./practice { expect_practice_finish, hold_down_the_millstream, standing }
-import ./undo { expect_held_finish, hold_to_the_picnic }
+import test_tabs { BrowserTab, open_tab, wait }
+import ./helpers/expected { expect_held_finish, expect_practice_finish }
+import ./helpers/player { hold_down_the_millstream, hold_to_the_picnic }
+import ./helpers/readings { is_muted, standing }
+import ./helpers/screens { Screen, screen_of }
 
 with test_tabs
-
-pub type Screen = title | guide | rolling | paused
 
 // Loads the page afresh. A run is left far enough along to tell it from a new one.
 fn go_to(tab: BrowserTab, screen: Screen) {
@@ -17,20 +17,12 @@ fn go_to(tab: BrowserTab, screen: Screen) {
   if screen == :paused { tab.click("Pause") }
 }
 
-pub fn screen_of(tab: BrowserTab) -> Screen {
-  if tab.is_visible("Got it") { return :guide }
-  if tab.is_visible("Carry on") { return :paused }
-  if tab.count(css(".hud")) == 1 { :rolling } else { :title }
-}
-
 table screen_after(screen: Screen, key: Str) -> Screen {
   :rolling | "p" or "escape"               => :paused
   :paused  | "p" or "escape" or "r" or "b" => :rolling
   :guide   | "escape"                      => :title
   _        | _                             => screen
 }
-
-pub fn is_muted(tab: BrowserTab) -> Bool { tab.stored(:local, "muted") == "true" }
 
 test "a shortcut does its one job on every screen, however long it's held, and not with Ctrl" {
   set_time_limit(5m)

@@ -1,30 +1,16 @@
 import test_tabs { BrowserTab, becomes_true, css, open_tab, wait }
-import ./app { start_rolling }
-import ./finish {
-  all_blows, blows_at, expect_blows_to_add_up, follow_hints, held_through_the_rapids,
-  is_above_buttons, is_inside, run_down, records, ribbons_marked_new, ribbons_won, wait_for_picnic,
+import ./helpers/expected {
+  expect_blows_to_add_up, expect_practice_finish, held_through_the_rapids,
+}
+import ./helpers/player {
+  follow_hints, hold_down_the_millstream, run_down, start_rolling, wait_for_picnic,
+}
+import ./helpers/readings {
+  all_blows, blows_at, is_above_buttons, is_inside, records, ribbons_marked_new, ribbons_won,
+  standing,
 }
 
 with test_tabs
-
-// What the gauge names, the freshness, the number of marks, and whether the run is practice.
-pub fn standing(tab: BrowserTab) -> Text {
-  shown = tab.texts(css(".forecast h2"))
-    + tab.texts(css(".freshness strong"))
-    + ["{tab.count(css(".map .mark"))}"]
-    + tab.texts(css(".practice .tag"))
-  shown.join(", ")
-}
-
-pub fn hold_down_the_millstream(time: Duration) -> BrowserTab {
-  tab = open_tab("/")
-  tab.set_frame_rate(10)
-  tab.click("The Millstream")
-  tab.click("Drop the orange")
-  tab.key_down("space")
-  wait(time)
-  tab
-}
 
 // Waits for the next hazard to be passed in practice, and returns what's shown of it.
 fn next_pass(tab: BrowserTab) -> Text {
@@ -36,12 +22,6 @@ fn next_pass(tab: BrowserTab) -> Text {
 fn would_win(tab: BrowserTab) -> List<Text> {
   expect tab.texts(css(".would-win")).all(mark => mark == "Would win")
   tab.texts(css(".ribbons li:has(.would-win) strong"))
-}
-
-pub fn expect_practice_finish(tab: BrowserTab) {
-  expect tab.is_visible("Practice: nothing is saved.")
-  expect tab.count(css(".won")) == 0 and tab.count(css(".rosette[aria-label$='not won']")) == 3
-  expect not tab.is_visible("New") and not tab.is_visible("Your best on this trail")
 }
 
 test "B passes over a mark that's under 2 seconds behind, and a practice finish saves nothing" {

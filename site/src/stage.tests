@@ -1,6 +1,6 @@
 import test_tabs { BrowserTab, TestColor, becomes_true, css, wait }
-import ./app { start_rolling }
-import ./hud { color_in_section }
+import ./helpers/player { start_rolling }
+import ./helpers/readings { color_in_section }
 import ./rules/trails { Trail, play }
 
 with test_tabs

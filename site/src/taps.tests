@@ -1,21 +1,11 @@
-import test_tabs { BoundingBox, BrowserTab, css, open_blank_tab, wait }
-import ./keys { is_muted }
-import ./practice { standing }
-import ./undo { expect_held_finish, expect_to_wait_at, hold_to_the_picnic, position }
+import test_tabs { BoundingBox, BrowserTab, css, wait }
+import ./helpers/expected { expect_held_finish, expect_to_wait_at }
+import ./helpers/player { hold_to_the_picnic, open_phone, tap, tapper, touch }
+import ./helpers/readings { is_muted, position, standing }
 
 with test_tabs
 
 const holder = 1
-const tapper = 2
-
-fn open_phone() -> BrowserTab {
-  tab = open_blank_tab()
-  tab.add_touch_screen()
-  tab.resize(390, 800)
-  tab.visit("/")
-  tab.set_frame_rate(10)
-  tab
-}
 
 fn take_hold(tab: BrowserTab) { tab.finger_down(css("#stage"), 200.0, 400.0, finger: holder) }
 
@@ -26,16 +16,6 @@ fn hold_down_the_millstream(time: Duration) -> BrowserTab {
   take_hold(tab)
   wait(time)
   tab
-}
-
-fn touch(tab: BrowserTab, button: Str, finger: Int = tapper) {
-  box = tab.bounding_box(button)
-  tab.finger_down(button, box.width / 2.0, box.height / 2.0, finger: finger)
-}
-
-pub fn tap(tab: BrowserTab, button: Str) {
-  touch(tab, button)
-  tab.finger_up(finger: tapper)
 }
 
 test "a second finger undoes a slip, whichever finger lifts first" {

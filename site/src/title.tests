@@ -1,5 +1,5 @@
 import test_tabs { BrowserTab, css, open_tab, wait }
-import ./finish { is_inside }
+import ./helpers/readings { is_inside }
 
 with test_tabs
 

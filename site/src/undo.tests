@@ -1,23 +1,11 @@
 import test_tabs { BrowserTab, becomes_true, css, open_blank_tab, wait }
-import ./app { start_rolling }
-import ./finish {
-  all_blows, blows_at, held_through_the_rapids, is_inside, records, ribbons_marked_new, ribbons_won,
-  wait_for_picnic,
+import ./helpers/expected { expect_held_finish, expect_practice_finish, expect_to_wait_at }
+import ./helpers/player {
+  hold_down_the_millstream, hold_to_the_picnic, start_rolling, wait_for_picnic,
 }
-import ./practice { expect_practice_finish, hold_down_the_millstream, standing }
+import ./helpers/readings { all_blows, is_inside, position, records, ribbons_marked_new, standing }
 
 with test_tabs
-
-// Where the orange is on the map, and everything that the gauge says.
-pub fn position(tab: BrowserTab) -> List<Text> {
-  place = tab.attribute(css(".you"), "style") else panic("the orange isn't on the map")
-  [place, tab.name_of(css(".section")), standing(tab)] + tab.texts(css(".forecast > *"))
-}
-
-pub fn expect_to_wait_at(tab: BrowserTab, expected: [Text]) {
-  wait(800ms)
-  expect tab.is_visible("Get ready…") and position(tab) == expected
-}
 
 fn is_offered(tab: BrowserTab) -> Bool { tab.count(css(".practice button", text: "Undo")) == 1 }
 
@@ -30,23 +18,6 @@ fn expect_no_offer(tab: BrowserTab) {
   tab.press("u")
   expect tab.is_visible("Carry on") and not tab.is_visible("Undo") and position(tab) == before
   tab.press("p")
-}
-
-pub fn hold_to_the_picnic(tab: BrowserTab) {
-  expect becomes_true(70s, () => tab.is_visible("Roll again"))
-}
-
-// Holds on to the finish that the Millstream has with no slip, and finds it saved.
-pub fn expect_held_finish(tab: BrowserTab) {
-  hold_to_the_picnic(tab)
-  expect tab.is_visible("74% fresh, in 67 mm of coat")
-  expect tab.is_visible("The Millstream, in 65.2 seconds")
-  expect blows_at(tab, "The Rapids") == held_through_the_rapids
-  expect ribbons_won(tab) == ["Still chilled"] and ribbons_marked_new(tab) == ["Still chilled"]
-  tab.click("Choose a trail")
-  expect records(tab) == ["", "74%, Still chilled", ""]
-  tab.reload()
-  expect records(tab) == ["", "74%, Still chilled", ""]
 }
 
 test "U undoes a slip of B, once, and the run wins its ribbon" {

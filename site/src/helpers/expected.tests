@@ -1,0 +1,49 @@
+// What tests of several subjects expect to find.
+import test_tabs { BrowserTab, css, wait }
+import ./player { hold_to_the_picnic }
+import ./readings { all_blows, blows_at, position, records, ribbons_marked_new, ribbons_won }
+
+pub fn expect_to_wait_at(tab: BrowserTab, expected: [Text]) {
+  wait(800ms)
+  expect tab.is_visible("Get ready…") and position(tab) == expected
+}
+
+pub const held_through_the_rapids: List<Text> = [
+  "6 | 8 mm snow 2 mm baked mud | 21 | 19 | stopped",
+  "8 | 2 mm snow 5 mm baked mud | 27 | 19 | stopped",
+  "5 | 8 mm snow 2 mm baked mud | 21 | 19 | stopped",
+  "6 | 8 mm snow 1 mm baked mud | 17 | 19 | 2",
+  "3 | 9 mm snow 1 mm baked mud | 18 | 19 | 1",
+  "6 | 6 mm snow | 11 | 19 | 8",
+]
+
+// Holds on to the finish that the Millstream has with no slip, and finds it saved.
+pub fn expect_held_finish(tab: BrowserTab) {
+  hold_to_the_picnic(tab)
+  expect tab.is_visible("74% fresh, in 67 mm of coat")
+  expect tab.is_visible("The Millstream, in 65.2 seconds")
+  expect blows_at(tab, "The Rapids") == held_through_the_rapids
+  expect ribbons_won(tab) == ["Still chilled"] and ribbons_marked_new(tab) == ["Still chilled"]
+  tab.click("Choose a trail")
+  expect records(tab) == ["", "74%, Still chilled", ""]
+  tab.reload()
+  expect records(tab) == ["", "74%, Still chilled", ""]
+}
+
+pub fn expect_practice_finish(tab: BrowserTab) {
+  expect tab.is_visible("Practice: nothing is saved.")
+  expect tab.count(css(".won")) == 0 and tab.count(css(".rosette[aria-label$='not won']")) == 3
+  expect not tab.is_visible("New") and not tab.is_visible("Your best on this trail")
+}
+
+pub fn expect_blows_to_add_up(tab: BrowserTab) {
+  listed = all_blows(tab).flat_map(blows => blows)
+  totals = List.filled_by(8, index => {
+    listed
+      .filter(blow => blow.starts_with("{index + 1} |") and not blow.ends_with("stopped"))
+      .sum(blow => blow.cut_last(' ').1?.to_int() else panic("a bruise isn't a number"))
+  })
+
+  expect tab.texts(css(".cutaway td:last-child"))
+    == totals.map(total => if total == 0 { "none" } else { "{total}" })
+}
