@@ -1,10 +1,10 @@
-import test_tabs { BrowserTab, css, open_blank_tab, wait }
-import ./helpers/player { Holder, let_go, start_rolling }
+import test_tabs { BrowserTab, css, wait }
+import ./helpers/player { Holder, holding_finger, let_go, open_phone, start_run, take_hold }
 
 with test_tabs
 
 test "the orange rolls while a key is held, and bounces once it's let go" {
-  tab = start_rolling()
+  tab = start_run(:goat_track)
   expect tab.is_visible("Bouncing")
   key = each("space", "down")
   tab.key_down(key)
@@ -15,7 +15,7 @@ test "the orange rolls while a key is held, and bounces once it's let go" {
 }
 
 test "with a key and the mouse both down, letting go of one still holds" {
-  tab = start_rolling()
+  tab = start_run(:goat_track)
   tab.point_at(css("#stage"), 600.0, 300.0)
   tab.pointer_down()
   tab.key_down("space")
@@ -29,7 +29,7 @@ fn distance(tab: BrowserTab) -> List<Text> { tab.texts(css(".forecast small")) }
 
 test "a pause stops the orange, and there's a moment to get ready afterward" {
   set_time_limit(2m)
-  tab = start_rolling()
+  tab = start_run(:goat_track)
   wait(2s)
   way = each("p", "escape", "button")
   if way == "button" { tab.click("Pause") } else { tab.press(way) }
@@ -50,38 +50,28 @@ test "a pause stops the orange, and there's a moment to get ready afterward" {
 }
 
 test "an orange goes on rolling after a pause, if Space was never let go" {
-  tab = start_rolling()
-  tab.key_down("space")
+  tab = start_run(:goat_track, held_by: :space)
   tab.press("p")
   tab.press("p")
   wait(2s)
   expect tab.is_visible("Rolling")
 }
 
-fn take_hold(tab: BrowserTab, holder: Holder) {
-  match holder {
-    :space | :down => tab.key_down(holder.name)
-    :mouse => {
-      tab.point_at(css("#stage"), 900.0, 200.0)
-      tab.pointer_down()
-    }
-    :finger => {
-      // It slides a little, or the browser takes so short a touch for a tap, and moves the focus.
-      tab.finger_down(css("#stage"), 900.0, 200.0)
-      tab.finger_move(css("#stage"), 940.0, 200.0)
-    }
-  }
-}
-
 test "whatever holds the button holds it until it's let go, in a pause or after one" {
   set_time_limit(5m)
-  tab = start_rolling()
+  tab = start_run(:goat_track)
   holder = each(Holder.all)
   is_let_go_in_pause = each(true, false)
 
   // Enter presses "Carry on", and after a Tab it presses "Start over".
   for way_out in ["p", "escape", "enter", "tab enter"] {
     take_hold(tab, holder)
+
+    // A finger that slides still holds.
+    if holder == :finger {
+      tab.finger_move(css("#stage"), 80.0, 300.0, finger: holding_finger)
+    }
+
     tab.press("p")
     if is_let_go_in_pause { let_go(tab, holder) }
     expect tab.is_visible("Carry on")
@@ -98,8 +88,7 @@ test "whatever holds the button holds it until it's let go, in a pause or after 
 }
 
 test "letting go of Space after clicking Pause leaves the game paused" {
-  tab = start_rolling()
-  tab.key_down("space")
+  tab = start_run(:goat_track, held_by: :space)
   tab.click("Pause")
   tab.key_repeat("space")
   tab.key_up("space")
@@ -107,14 +96,14 @@ test "letting go of Space after clicking Pause leaves the game paused" {
 }
 
 test "holding Escape down leaves the game paused" {
-  tab = start_rolling()
+  tab = start_run(:goat_track)
   tab.key_down("escape")
   tab.key_repeat("escape")
   expect tab.is_visible("Carry on")
 }
 
 test "in a pause, R starts over, and Ctrl+P is left to the browser" {
-  tab = start_rolling()
+  tab = start_run(:goat_track)
   tab.press("p")
   key = each("r", "ctrl+p")
   tab.press(key)
@@ -122,7 +111,7 @@ test "in a pause, R starts over, and Ctrl+P is left to the browser" {
 }
 
 test "leaving the tab pauses, and lets go of a key whose release would be missed" {
-  tab = start_rolling()
+  tab = start_run(:goat_track)
   tab.key_down("down")
   if each(true, false) { tab.press("p") }
   tab.hide()
@@ -133,7 +122,7 @@ test "leaving the tab pauses, and lets go of a key whose release would be missed
 
 test "starting over forgets the bruises, from the keyboard or from a pause" {
   set_time_limit(2m)
-  tab = start_rolling()
+  tab = start_run(:goat_track)
   wait(9s)
   expect tab.texts(css(".freshness")) == ["84% fresh"]
   if each(true, false) {
@@ -147,7 +136,7 @@ test "starting over forgets the bruises, from the keyboard or from a pause" {
 }
 
 test "the sound can be turned off by its button or its key, and stays off" {
-  tab = start_rolling()
+  tab = start_run(:goat_track)
   expect tab.attribute(css("[aria-label=Mute]"), "aria-pressed") == "false"
   if each(true, false) { tab.click("Mute") } else { tab.press("m") }
   tab.reload()
@@ -156,10 +145,7 @@ test "the sound can be turned off by its button or its key, and stays off" {
 }
 
 test "a finger holds the orange, even over the gauge" {
-  tab = open_blank_tab()
-  tab.add_touch_screen()
-  tab.resize(390, 800)
-  tab.visit("/")
+  tab = open_phone()
   tab.tap("Drop the orange")
   tab.finger_down(css("#stage"), 200.0, each(300.0, 650.0))
   expect tab.is_visible("Rolling")
@@ -168,7 +154,7 @@ test "a finger holds the orange, even over the gauge" {
 }
 
 test "the slope shows the orange, and the snow that it gathers" {
-  tab = start_rolling()
+  tab = start_run(:goat_track)
   tab.resize(1200, 700)
   tab.key_down("space")
   wait(5s)
@@ -182,6 +168,6 @@ test "the slope shows the orange, and the snow that it gathers" {
 
 test "clicking about at random breaks nothing" {
   set_time_limit(5m)
-  tab = start_rolling()
+  tab = start_run(:goat_track)
   tab.run_random_steps(40)
 }

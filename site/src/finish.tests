@@ -1,6 +1,6 @@
-import test_tabs { BrowserTab, css, open_tab, wait }
+import test_tabs { BrowserTab, css, wait }
 import ./helpers/expected { expect_blows_to_add_up, held_through_the_rapids }
-import ./helpers/player { follow_hints, run_down, start_rolling, wait_for_picnic }
+import ./helpers/player { Holder, follow_hints, open_game, play_trail, start_run, wait_for_picnic }
 import ./helpers/readings {
   all_blows, blows_at, color_in_section, is_above_buttons, is_inside, records, ribbons_marked_new,
   ribbons_won,
@@ -59,8 +59,7 @@ fn expect_cutaway_of(tab: BrowserTab, expected: Orange) {
 
 test "the cutaway lists and draws every millimeter and bruise that the orange arrived with" {
   set_time_limit(5m)
-  tab = start_rolling()
-  tab.key_down("space")
+  tab = start_run(:goat_track, held_by: :space)
   expected = follow(Trail.goat_track.route(), []).orange
 
   // After the gulls, nothing more happens to an orange that's held.
@@ -87,11 +86,7 @@ test "the cutaway tells all four materials apart, and the run is saved under its
   // If a change to the trail makes this false, find another run that arrives with them all.
   expect Material.all.all(material => expected.total_of(material) > 0)
 
-  tab = open_tab("/")
-  tab.set_frame_rate(10)
-  tab.click("The North Face")
-  tab.click("Drop the orange")
-  tab.key_down("space")
+  tab = start_run(:north_face, held_by: :space)
   wait(55s)
   wait_for_picnic(tab)
   expect_cutaway_of(tab, expected)
@@ -106,7 +101,7 @@ test "the cutaway tells all four materials apart, and the run is saved under its
 
 test "an orange that's never held is bare marmalade, and the next one starts fresh" {
   set_time_limit(5m)
-  tab = start_rolling()
+  tab = start_run(:goat_track)
   earlier_best = `{"bests":{"goat_track":{"ribbons":["chilled"],"freshness":72}}}`
   tab.store(:local, "logbook", earlier_best)
   wait(55s)
@@ -129,7 +124,7 @@ test "an orange that's never held is bare marmalade, and the next one starts fre
 
 test "doing what the guide says wins the ribbons, which are still there after a reload" {
   set_time_limit(10m)
-  tab = start_rolling()
+  tab = start_run(:goat_track)
   follow_hints(tab, 200ms, () => {})
   expect ribbons_won(tab) == ["Flawless", "Easy peeler", "Still chilled"]
   expect ribbons_marked_new(tab) == ribbons_won(tab)
@@ -142,8 +137,8 @@ test "doing what the guide says wins the ribbons, which are still there after a 
 
 test "an orange that's never held wins nothing, though it's the trail's best so far" {
   set_time_limit(5m)
-  tab = open_tab("/")
-  run_down(tab, :goat_track, false)
+  tab = open_game()
+  play_trail(tab, :goat_track)
   expect tab.is_visible("0% fresh, in 0 mm of coat")
   expect tab.count(css(".rosette[aria-label$='not won']")) == 3 and ribbons_won(tab).is_empty()
   expect tab.is_visible(too_bruised) and tab.is_visible("Your best on this trail")
@@ -153,11 +148,7 @@ test "an orange that's never held wins nothing, though it's the trail's best so 
 
 test "an orange that's fresh enough is still advised about its coat, after the last hazard" {
   set_time_limit(5m)
-  tab = open_tab("/")
-  tab.set_frame_rate(10)
-  tab.click("The Millstream")
-  tab.click("Drop the orange")
-  tab.key_down("space")
+  tab = start_run(:millstream, held_by: :space)
   wait(62s)
   expect tab.is_visible("Aim for 16 mm or less") and not tab.is_visible(too_bruised)
   expect tab.texts(css(".readiness:not(.ready)")) == ["67 mm of coat"]
@@ -167,24 +158,24 @@ test "an orange that's fresh enough is still advised about its coat, after the l
 
 test "a first ribbon is new and a first finish is the best, but not the second time" {
   set_time_limit(5m)
-  tab = open_tab("/")
-  run_down(tab, :millstream, true)
+  tab = open_game()
+  play_trail(tab, :millstream, held_by: :space)
   expect tab.is_visible("74% fresh, in 67 mm of coat") and ribbons_won(tab) == ["Still chilled"]
   expect ribbons_marked_new(tab) == ["Still chilled"] and tab.is_visible("Your best on this trail")
 
   tab.click("Choose a trail")
-  run_down(tab, :millstream, true)
+  play_trail(tab, :millstream, held_by: :space)
   expect tab.is_visible("74% fresh, in 67 mm of coat") and ribbons_won(tab) == ["Still chilled"]
   expect ribbons_marked_new(tab).is_empty() and not tab.is_visible("Your best on this trail")
 }
 
 test "a worse run adds its ribbon to a Flawless, and takes nothing from any trail" {
   set_time_limit(5m)
-  tab = open_tab("/")
+  tab = open_game()
   millstream = `"millstream":{"ribbons":["flawless"],"freshness":100}`
   north_face = `"north_face":{"ribbons":["easy_peeler"],"freshness":61}`
   tab.store(:local, "logbook", `{"bests":{` + millstream + "," + north_face + "}}")
-  run_down(tab, :millstream, true)
+  play_trail(tab, :millstream, held_by: :space)
   expect ribbons_won(tab) == ["Still chilled"] and ribbons_marked_new(tab) == ["Still chilled"]
   expect not tab.is_visible("Your best on this trail")
 
@@ -197,22 +188,18 @@ test "a worse run adds its ribbon to a Flawless, and takes nothing from any trai
 
 test "a ribbon that was saved at 0%, before ribbons needed freshness, is kept" {
   set_time_limit(5m)
-  tab = open_tab("/")
+  tab = open_game()
   tab.store(:local, "logbook", `{"bests":{"millstream":{"ribbons":["easy_peeler"],"freshness":0}}}`)
   tab.reload()
   expect records(tab) == ["", "0%, Easy peeler", ""]
-  run_down(tab, :millstream, true)
+  play_trail(tab, :millstream, held_by: :space)
   tab.click("Choose a trail")
   expect records(tab) == ["", "74%, Easy peeler, Still chilled", ""]
 }
 
 test "what another tab saves during a run is kept, even if this one hasn't heard of it" {
   set_time_limit(5m)
-  tab = open_tab("/")
-  tab.set_frame_rate(10)
-  tab.click("The Millstream")
-  tab.click("Drop the orange")
-  tab.key_down("space")
+  tab = start_run(:millstream, held_by: :space)
   wait(55s)
   theirs = `{"bests":{"millstream":{"ribbons":["chilled","easy_peeler"],"freshness":60}}}`
   tab.store(:local, "logbook", theirs, is_heard: false)
@@ -224,13 +211,13 @@ test "what another tab saves during a run is kept, even if this one hasn't heard
 
 test "one damaged entry empties the logbook, and the next finish puts its text aside" {
   set_time_limit(5m)
-  tab = open_tab("/")
+  tab = open_game()
   sound = `"north_face":{"ribbons":["chilled"],"freshness":72}`
   damaged = `{"bests":{` + sound + `,"millstream":{"ribbons":[],"freshness":720}}}`
   tab.store(:local, "logbook", damaged)
   tab.reload()
   expect records(tab) == ["", "", ""] and tab.stored(:local, "logbook") == damaged
-  run_down(tab, :goat_track, false)
+  play_trail(tab, :goat_track)
   tab.click("Choose a trail")
   expect records(tab) == ["0%", "", ""] and tab.stored(:local, "logbook.unread") == damaged
 }
@@ -277,9 +264,9 @@ fn expect_picnic_beside_panel(tab: BrowserTab, width: Int, height: Int) {
 
 test "a large window shows the orange, its picnic and the whole panel" {
   set_time_limit(5m)
-  (trail, is_held) = each((Trail.goat_track, false), (Trail.millstream, true))
-  tab = open_tab("/")
-  run_down(tab, trail, is_held)
+  (trail, holder) = each<(Trail, Holder?)>((:goat_track, none), (:millstream, :space))
+  tab = open_game()
+  play_trail(tab, trail, held_by: holder)
   for (width, height) in [(1280, 800), (1920, 1080), (1280, 1600), (2560, 800)] {
     expect_picnic_beside_panel(tab, width, height)
   }
@@ -287,10 +274,7 @@ test "a large window shows the orange, its picnic and the whole panel" {
 
 test "the panel still fits beside the picnic when the orange has dozens of layers" {
   set_time_limit(5m)
-  tab = open_tab("/")
-  tab.set_frame_rate(10)
-  tab.click("The North Face")
-  tab.click("Drop the orange")
+  tab = start_run(:north_face)
 
   // A search for the most layers found these half seconds of holding and letting go, in turn.
   for at, halves in [1, 1, 7, 3, 5, 4, 8, 2, 7, 2, 2, 3, 13, 1, 12, 2, 4, 1, 10, 1, 4, 5, 24] {
@@ -306,10 +290,11 @@ test "the panel still fits beside the picnic when the orange has dozens of layer
 
 test "a phone on its side shows the whole cutaway and the buttons, and scrolls to the rest" {
   set_time_limit(5m)
-  (trail, is_held, hazards) = each((Trail.goat_track, false, 5), (Trail.millstream, true, 6))
-  tab = open_tab("/")
+  (trail, holder, hazards) =
+    each<(Trail, Holder?, Int)>((:goat_track, none, 5), (:millstream, :space, 6))
+  tab = open_game()
   tab.resize(800, 370)
-  run_down(tab, trail, is_held)
+  play_trail(tab, trail, held_by: holder)
 
   for (width, height) in [(800, 370), (640, 320)] {
     tab.resize(width, height)
@@ -338,8 +323,8 @@ test "a phone on its side shows the whole cutaway and the buttons, and scrolls t
 
 test "a hazard opens to list its blows, and they add up to the cutaway's bruises" {
   set_time_limit(5m)
-  tab = open_tab("/")
-  run_down(tab, :millstream, true)
+  tab = open_game()
+  play_trail(tab, :millstream, held_by: :space)
   expect tab.is_visible("74% fresh, in 67 mm of coat")
   expect tab.is_visible("The Millstream, in 65.2 seconds")
   expect blows_at(tab, "The Rapids") == held_through_the_rapids
@@ -384,8 +369,8 @@ fn expect_to_reach(tab: BrowserTab, targets: Str, count: Int) {
 
 test "a bare orange's blows are all listed, and can be reached in any window" {
   set_time_limit(5m)
-  tab = open_tab("/")
-  run_down(tab, :goat_track, false)
+  tab = open_game()
+  play_trail(tab, :goat_track)
   expect blows_at(tab, "The Cornice") == ["7 | bare peel | 5 | 21 | 16"]
   expect blows_at(tab, "The Scree") == [4, 8, 5, 7].map(side => "{side} | bare peel | 5 | 20 | 15")
   expect_blows_to_add_up(tab)
@@ -396,10 +381,7 @@ test "a bare orange's blows are all listed, and can be reached in any window" {
 
 test "a hazard whose every rock was hopped says so, closed or open" {
   set_time_limit(5m)
-  tab = open_tab("/")
-  tab.set_frame_rate(10)
-  tab.click("The North Face")
-  tab.click("Drop the orange")
+  tab = start_run(:north_face)
 
   // A search found these tenths of a second of letting go and holding, in turn, to clear the Teeth.
   for at, tenths in [185, 2, 4, 2, 2, 1, 5, 2, 2, 2, 350] {

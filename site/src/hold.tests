@@ -1,6 +1,6 @@
 import random
-import test_tabs { BrowserTab, css, open_tab }
-import ./helpers/player { Holder, hold_to_the_picnic, let_go, tap }
+import test_tabs { BrowserTab, css }
+import ./helpers/player { Holder, let_go, open_game, take_hold, tap, wait_for_picnic }
 import ./helpers/screens { Screen, screen_of }
 
 with test_tabs
@@ -15,17 +15,6 @@ table buttons_on(screen: Screen) -> List<Text> {
 // What the player knows of something that's down.
 data Press { has_met_a_run: Bool = false, has_left_window: Bool = false }
 
-fn put_down(tab: BrowserTab, holder: Holder) {
-  match holder {
-    :space | :down => tab.key_down(holder.name)
-    :mouse => {
-      tab.point_at(css("#stage"), 20.0, 300.0)
-      tab.pointer_down()
-    }
-    :finger => tab.finger_down(css("#stage"), 40.0, 300.0)
-  }
-}
-
 // Takes one step at random, and notes in `presses` what it did.
 fn wander(tab: BrowserTab, edit presses: Map<Holder, Press>, edit dice: random.Rng) {
   screen = screen_of(tab)
@@ -39,7 +28,7 @@ fn wander(tab: BrowserTab, edit presses: Map<Holder, Press>, edit dice: random.R
       // Only a key that has been in menus all along may press a button.
       if press.has_met_a_run or not is_key { expect tab.texts(css("h1, h2, .tag")) == before }
     } else if is_key or screen is :title | :rolling {
-      put_down(tab, holder)
+      take_hold(tab, holder)
       presses[holder] = Press {}
     }
     8..=9 => for key in [Holder.space, Holder.down] {
@@ -57,9 +46,8 @@ fn wander(tab: BrowserTab, edit presses: Map<Holder, Press>, edit dice: random.R
 
 test "in a run, the orange is held just when a key or a press is down, and the window wasn't left" {
   set_time_limit(10m)
-  tab = open_tab("/")
+  tab = open_game()
   tab.resize(800, 800)
-  tab.set_frame_rate(10)
   var dice = random.new(each(1, 2, 3)), presses = Map<Holder, Press>()
   for _ in 0..300 {
     wander(tab, edit presses, edit dice)
@@ -74,9 +62,8 @@ test "in a run, the orange is held just when a key or a press is down, and the w
 test "a key holds from whichever menu it went down in, however the run then starts or carries on" {
   set_time_limit(10m)
   key = each("space", "down")
-  tab = open_tab("/")
+  tab = open_game()
   tab.resize(800, 1000)
-  tab.set_frame_rate(10)
 
   // Each is the way to a menu, and then the way from there to a run. Keys are in lower case.
   ways: List<(Str, Str)> = [
@@ -115,14 +102,14 @@ fn go(tab: BrowserTab, steps: Str) {
   for step in steps.split_text(", ") {
     match step {
       "" => {}
-      "finish" => hold_to_the_picnic(tab)
+      "finish" => wait_for_picnic(tab, within: 70s)
       else => if step == step.lower_ascii() { tab.press(step) } else { tap(tab, step) }
     }
   }
 }
 
 test "↓ still chooses a trail, and with Command it leaves no hold behind" {
-  tab = open_tab("/")
+  tab = open_game()
   tab.focus("The Goat Track")
   tab.press("down")
   expect tab.is_checked("The Millstream")

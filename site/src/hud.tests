@@ -1,5 +1,5 @@
-import test_tabs { becomes_true, css, open_tab, wait }
-import ./helpers/player { start_rolling, wait_for_picnic }
+import test_tabs { becomes_true, css, wait }
+import ./helpers/player { drop_orange, open_game, start_run, wait_for_picnic }
 import ./helpers/readings { color_in_section, is_inside }
 
 with test_tabs
@@ -8,7 +8,7 @@ const short_red = (0xc9, 0x2a, 0x2a)
 const ready_green = (0xcd, 0xec, 0xcf)
 
 test "a bare orange is warned of the first drop, and has only its peel" {
-  tab = start_rolling()
+  tab = start_run(:goat_track)
   expect tab.texts(css(".forecast > *"))
     == ["In 50 m", "The Cornice", "Hits with force 21", "Wear snow", "0 of 8 sides ready"]
   expect tab.attribute(css(".section"), "aria-label")
@@ -17,8 +17,7 @@ test "a bare orange is warned of the first drop, and has only its peel" {
 }
 
 test "holding readies every side, and the drop then leaves no bruise" {
-  tab = start_rolling()
-  tab.key_down("space")
+  tab = start_run(:goat_track, held_by: :space)
   wait(5s)
   expect tab.is_visible("8 of 8 sides ready")
   for side in 1..=8 { expect color_in_section(tab, side, 146.0) == ready_green }
@@ -37,8 +36,7 @@ table worth_against_thorns(color: (Int, Int, Int)) -> Int {
 
 test "with an uneven coat, the gauge's figures and colors follow from the layers that it draws" {
   set_time_limit(5m)
-  tab = start_rolling()
-  tab.key_down("space")
+  tab = start_run(:goat_track, held_by: :space)
   wait(38s)
   tab.press("p")
   expect tab.is_visible("The Brambles") and tab.is_visible("Hits with force 24")
@@ -62,7 +60,7 @@ test "with an uneven coat, the gauge's figures and colors follow from the layers
 }
 
 test "a bare orange loses what the drop has over its peel, and the hint moves on" {
-  tab = start_rolling()
+  tab = start_run(:goat_track)
   expect tab.is_visible("Hold to hug the slope and gather snow.")
   wait(9s)
   expect tab.texts(css(".freshness")) == ["{100 - (21 - 5)}% fresh"]
@@ -70,7 +68,7 @@ test "a bare orange loses what the drop has over its peel, and the hint moves on
 }
 
 test "the map has the trail's five hazards, and the orange moves along it" {
-  tab = start_rolling()
+  tab = start_run(:goat_track)
   expect tab.count(css(".grounds svg")) == 5
   tab.key_down("space")
   wait(6500ms)
@@ -81,8 +79,7 @@ test "the map has the trail's five hazards, and the orange moves along it" {
 }
 
 test "the map has a mark at the summit, and gains one where the gauge moves on" {
-  tab = start_rolling()
-  tab.key_down("space")
+  tab = start_run(:goat_track, held_by: :space)
   expect tab.count(css(".map .mark")) == 1
   expect becomes_true(10s, () => tab.count(css(".map .mark")) == 2 or tab.is_visible("Eagle Crag"))
   expect tab.is_visible("Eagle Crag")
@@ -98,7 +95,7 @@ test "the map has a mark at the summit, and gains one where the gauge moves on" 
 }
 
 test "the gauge and the hint fit a phone" {
-  tab = start_rolling()
+  tab = start_run(:goat_track)
   (width, height) = each((360, 700), (740, 360))
   tab.resize(width, height)
   for part in [".hint", ".gauge", ".control", ".map"] {
@@ -108,8 +105,7 @@ test "the gauge and the hint fit a phone" {
 }
 
 test "a side whose protection just matches the force shows as ready" {
-  tab = start_rolling()
-  tab.key_down("space")
+  tab = start_run(:goat_track, held_by: :space)
 
   // Four millimeters of snow and the peel come to the Cornice's 21.
   expect becomes_true(5s, () => {
@@ -124,11 +120,9 @@ test "a side whose protection just matches the force shows as ready" {
 
 test "only the Sea Cliff is advised a second coat, in the gauge and at the finish" {
   set_time_limit(5m)
-  tab = open_tab("/")
+  tab = open_game()
   tab.resize(740, 360)
-  tab.set_frame_rate(10)
-  tab.click("The North Face")
-  tab.click("Drop the orange")
+  drop_orange(tab, :north_face)
   for (hazard, advice) in [
     ("The Serac", "Wear snow"),
     ("The Long Drop", "Wear snow"),
@@ -150,8 +144,7 @@ test "only the Sea Cliff is advised a second coat, in the gauge and at the finis
 }
 
 test "the gauge draws snow far lighter than the empty room outside it" {
-  tab = start_rolling()
-  tab.key_down("space")
+  tab = start_run(:goat_track, held_by: :space)
   wait(2500ms)
   tab.press("p")
   for side in 1..=8 {

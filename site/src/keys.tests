@@ -1,6 +1,6 @@
-import test_tabs { BrowserTab, open_tab, wait }
+import test_tabs { BrowserTab, wait }
 import ./helpers/expected { expect_held_finish, expect_practice_finish }
-import ./helpers/player { hold_down_the_millstream, hold_to_the_picnic }
+import ./helpers/player { open_game, start_run, wait_for_picnic }
 import ./helpers/readings { is_muted, standing }
 import ./helpers/screens { Screen, screen_of }
 
@@ -27,8 +27,7 @@ table screen_after(screen: Screen, key: Str) -> Screen {
 test "a shortcut does its one job on every screen, however long it's held, and not with Ctrl" {
   set_time_limit(5m)
   screen = each(Screen.all)
-  tab = open_tab("/")
-  tab.set_frame_rate(10)
+  tab = open_game()
   for key in ["p", "escape", "r", "b", "u", "m"] {
     go_to(tab, screen)
     was_muted = is_muted(tab)
@@ -48,7 +47,8 @@ test "a shortcut does its one job on every screen, however long it's held, and n
 }
 
 fn slip_and_pause() -> BrowserTab {
-  tab = hold_down_the_millstream(28s)
+  tab = start_run(:millstream, held_by: :space)
+  wait(28s)
   tab.press("b")
   tab.key_up("space")
   tab.press("p")
@@ -73,14 +73,15 @@ test "Space that goes down and comes up in the pause carries on, and doesn't hol
 
 test "Space that goes down at the finish holds the orange after B, and then presses nothing" {
   set_time_limit(5m)
-  tab = hold_down_the_millstream(60s)
-  hold_to_the_picnic(tab)
+  tab = start_run(:millstream, held_by: :space)
+  wait(60s)
+  wait_for_picnic(tab, within: 70s)
   tab.key_up("space")
   tab.key_down("space")
   tab.press("b")
   expect standing(tab) == "The picnic, 74%, 7, Practice"
   expect tab.is_visible("Get ready…") and tab.is_visible("Rolling")
-  hold_to_the_picnic(tab)
+  wait_for_picnic(tab, within: 70s)
   tab.focus("Roll again")
   tab.key_repeat("space")
   tab.key_up("space")

@@ -1,10 +1,8 @@
-import test_tabs { BrowserTab, becomes_true, css, open_tab, wait }
+import test_tabs { BrowserTab, becomes_true, css, wait }
 import ./helpers/expected {
   expect_blows_to_add_up, expect_practice_finish, held_through_the_rapids,
 }
-import ./helpers/player {
-  follow_hints, hold_down_the_millstream, run_down, start_rolling, wait_for_picnic,
-}
+import ./helpers/player { follow_hints, open_game, play_trail, start_run, wait_for_picnic }
 import ./helpers/readings {
   all_blows, blows_at, is_above_buttons, is_inside, records, ribbons_marked_new, ribbons_won,
   standing,
@@ -26,7 +24,8 @@ fn would_win(tab: BrowserTab) -> List<Text> {
 
 test "B passes over a mark that's under 2 seconds behind, and a practice finish saves nothing" {
   set_time_limit(5m)
-  tab = hold_down_the_millstream(26s)
+  tab = start_run(:millstream, held_by: :space)
+  wait(26s)
   expect standing(tab) == "The Hedge, 89%, 4"
   tab.press("b")
   expect standing(tab) == "The Rapids, 100%, 3, Practice"
@@ -42,7 +41,8 @@ test "B passes over a mark that's under 2 seconds behind, and a practice finish 
 
 test "each press of B goes further back, and from the summit the run counts again" {
   set_time_limit(5m)
-  tab = hold_down_the_millstream(28s)
+  tab = start_run(:millstream, held_by: :space)
+  wait(28s)
   for expected in [
     "The Hedge, 89%, 4, Practice",
     "The Rapids, 100%, 3, Practice",
@@ -64,7 +64,8 @@ test "each press of B goes further back, and from the summit the run counts agai
 
 test "a hazard that this orange hasn't passed before shows just its bruising, for 3 seconds" {
   set_time_limit(5m)
-  tab = hold_down_the_millstream(28s)
+  tab = start_run(:millstream, held_by: :space)
+  wait(28s)
   tab.press("b")
   expect next_pass(tab) == "The Hedge: −12"
   wait(2700ms)
@@ -75,7 +76,8 @@ test "a hazard that this orange hasn't passed before shows just its bruising, fo
 
 test "B and both buttons go back one mark, where the orange waits and the hold lasts" {
   set_time_limit(5m)
-  tab = hold_down_the_millstream(14s)
+  tab = start_run(:millstream, held_by: :space)
+  wait(14s)
   match each("key", "button", "enter", "key in a pause", "button in a pause") {
     "key" => {
       tab.key_down("b")
@@ -115,7 +117,8 @@ test "B and both buttons go back one mark, where the orange waits and the hold l
 
 test "what was saved on the line stays, if B comes as the orange coasts or at the finish" {
   set_time_limit(5m)
-  tab = hold_down_the_millstream(64s)
+  tab = start_run(:millstream, held_by: :space)
+  wait(64s)
   expect becomes_true(5s, () => tab.stored(:local, "logbook") is not none)
   saved = tab.stored(:local, "logbook")
   if each(true, false) { wait_for_picnic(tab) } else { expect not tab.is_visible("Roll again") }
@@ -128,8 +131,7 @@ test "what was saved on the line stays, if B comes as the orange coasts or at th
 
 test "the buttons, the word Practice, a pass and a hint all fit a phone together" {
   set_time_limit(5m)
-  tab = start_rolling()
-  tab.key_down("space")
+  tab = start_run(:goat_track, held_by: :space)
   wait(10s)
   tab.press("b")
   expect next_pass(tab) == "Eagle Crag: unbruised"
@@ -142,15 +144,10 @@ test "the buttons, the word Practice, a pass and a hint all fit a phone together
   }
 }
 
-fn finish_the_millstream() -> BrowserTab {
-  tab = open_tab("/")
-  run_down(tab, :millstream, true)
-  tab
-}
-
 test "trying a hazard again with the same presses gives the same finish, and wins nothing" {
   set_time_limit(5m)
-  tab = finish_the_millstream()
+  tab = open_game()
+  play_trail(tab, :millstream, held_by: :space)
   (cutaway, blows) = (tab.texts(css(".cutaway td")), all_blows(tab))
 
   // The hazard is open as its blows are forgotten.
@@ -176,7 +173,8 @@ test "trying a hazard again with the same presses gives the same finish, and win
 
 test "a try that's gone back over is compared with the next, and its blows are forgotten" {
   set_time_limit(5m)
-  tab = finish_the_millstream()
+  tab = open_game()
+  play_trail(tab, :millstream, held_by: :space)
   tab.click("Try again: The Rapids")
   expect next_pass(tab) == "The Rapids: −70, was −11"
   wait(800ms)
@@ -192,8 +190,8 @@ test "a try that's gone back over is compared with the next, and its blows are f
 
 test "a perfect practice would win all three ribbons, and leaves the logbook as it was" {
   set_time_limit(10m)
-  tab = open_tab("/")
-  run_down(tab, :goat_track, true)
+  tab = open_game()
+  play_trail(tab, :goat_track, held_by: :space)
   saved = tab.stored(:local, "logbook")
   tab.click("Try again: The Scree")
 
@@ -217,11 +215,12 @@ test "a perfect practice would win all three ribbons, and leaves the logbook as 
 
 test "the home stretch can be tried alone, and the next orange counts" {
   set_time_limit(5m)
-  tab = finish_the_millstream()
+  tab = open_game()
+  play_trail(tab, :millstream, held_by: :space)
   blows = all_blows(tab)
   tab.click("Try the home stretch")
   expect standing(tab) == "The picnic, 74%, 7, Practice"
-  expect becomes_true(15s, () => tab.is_visible("Roll again"))
+  wait_for_picnic(tab, within: 15s)
   expect tab.is_visible("74% fresh, in 20 mm of coat")
   expect tab.is_visible("The Millstream, in 65.4 seconds") and all_blows(tab) == blows
   snow = tab.texts(css(".cutaway li")).filter_map(layer => layer.strip_suffix(" mm snow")?.to_int())
@@ -239,7 +238,8 @@ test "the home stretch can be tried alone, and the next orange counts" {
 
 test "the keyboard can try the first hazard again, which is starting over" {
   set_time_limit(5m)
-  tab = finish_the_millstream()
+  tab = open_game()
+  play_trail(tab, :millstream, held_by: :space)
 
   // The cutaway's table and the hazard itself come first.
   for _ in 0..3 { tab.press("tab") }

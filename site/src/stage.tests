@@ -1,5 +1,5 @@
 import test_tabs { BrowserTab, TestColor, becomes_true, css, wait }
-import ./helpers/player { start_rolling }
+import ./helpers/player { start_run }
 import ./helpers/readings { color_in_section }
 import ./rules/trails { Trail, play }
 
@@ -57,7 +57,7 @@ fn next_to_gather(tab: BrowserTab) -> Int {
 
 test "the side that's seen on the ground is the one that gathers, and bruises turn with theirs" {
   set_time_limit(5m)
-  tab = start_rolling()
+  tab = start_run(:goat_track)
   tab.resize(1200, 700)
 
   // The orange bounces down to the mud, bare and bruised, and then rolls up a lopsided coat.

@@ -1,44 +1,36 @@
 import test_tabs { BoundingBox, BrowserTab, css, wait }
 import ./helpers/expected { expect_held_finish, expect_to_wait_at }
-import ./helpers/player { hold_to_the_picnic, open_phone, tap, tapper, touch }
+import ./helpers/player {
+  holding_finger, let_go, open_phone, start_run, take_hold, tap, tapping_finger, touch,
+  wait_for_picnic,
+}
 import ./helpers/readings { is_muted, position, standing }
 
 with test_tabs
 
-const holder = 1
-
-fn take_hold(tab: BrowserTab) { tab.finger_down(css("#stage"), 200.0, 400.0, finger: holder) }
-
-fn hold_down_the_millstream(time: Duration) -> BrowserTab {
-  tab = open_phone()
-  tab.tap("The Millstream")
-  tab.tap("Drop the orange")
-  take_hold(tab)
-  wait(time)
-  tab
-}
-
 test "a second finger undoes a slip, whichever finger lifts first" {
   set_time_limit(5m)
-  tab = hold_down_the_millstream(55s)
+  tab = start_run(:millstream, held_by: :finger)
+  wait(55s)
   before = position(tab)
-  tab.finger_up(finger: holder)
+  let_go(tab, :finger)
   tab.tap("Go back")
-  take_hold(tab)
+  take_hold(tab, :finger)
   touch(tab, "Undo")
   lets_go = each(true, false)
-  if lets_go { tab.finger_up(finger: holder) }
-  tab.finger_up(finger: tapper)
+  if lets_go { let_go(tab, :finger) }
+  tab.finger_up(finger: tapping_finger)
   expect standing(tab) == "Harbor Gulls, 77%, 6" and not tab.is_visible("Undo")
   expect_to_wait_at(tab, before)
   expect tab.is_visible("Bouncing") == lets_go
-  if lets_go { take_hold(tab) }
+  if lets_go { take_hold(tab, :finger) }
   expect_held_finish(tab)
 }
 
 test "a second finger presses the buttons of a run, a pause and the finish, and the hold lasts" {
   set_time_limit(5m)
-  tab = hold_down_the_millstream(8s)
+  tab = start_run(:millstream, held_by: :finger)
+  wait(8s)
   tap(tab, "Mute")
   expect is_muted(tab)
   tap(tab, "Mute")
@@ -52,7 +44,7 @@ test "a second finger presses the buttons of a run, a pause and the finish, and 
   expect standing(tab) == "The Hedge, 89%, 4, Practice"
   tap(tab, "Pause")
   tap(tab, css("dialog button", text: "Undo"))
-  hold_to_the_picnic(tab)
+  wait_for_picnic(tab, within: 70s)
   expect tab.is_visible("74% fresh, in 67 mm of coat")
   expect tab.is_visible("The Millstream, in 65.2 seconds")
   expect tab.texts(css(".ribbons li:has(.new) strong")) == ["Still chilled"]
@@ -68,14 +60,15 @@ test "a second finger presses the buttons of a run, a pause and the finish, and 
 
 test "sliding off Pause or onto it presses nothing, and a lone finger presses just once" {
   set_time_limit(2m)
-  tab = hold_down_the_millstream(8s)
+  tab = start_run(:millstream, held_by: :finger)
+  wait(8s)
   touch(tab, "Pause")
-  tab.finger_move("Pause", 24.0, 200.0, finger: tapper)
-  tab.finger_up(finger: tapper)
+  tab.finger_move("Pause", 24.0, 200.0, finger: tapping_finger)
+  tab.finger_up(finger: tapping_finger)
   expect tab.is_visible("Rolling") and not tab.is_visible("Carry on")
 
-  tab.finger_move("Pause", 24.0, 24.0, finger: holder)
-  tab.finger_up(finger: holder)
+  tab.finger_move("Pause", 24.0, 24.0, finger: holding_finger)
+  tab.finger_up(finger: holding_finger)
   expect tab.is_visible("Bouncing") and not tab.is_visible("Carry on")
 
   tab.tap("Mute")
@@ -115,7 +108,7 @@ fn go_to(tab: BrowserTab, screen: Screen) {
 
   tab.click("Drop the orange")
   if screen == :finish {
-    hold_to_the_picnic(tab)
+    wait_for_picnic(tab, within: 70s)
     return
   }
 
@@ -166,14 +159,14 @@ fn perform(tab: BrowserTab, screen: Screen, button: BoundingBox, motions: [Motio
   (bare_x, bare_y) = middle(tab.bounding_box(css(bare_place(screen))), whole)
   for motion in motions {
     match motion {
-      :down => tab.finger_down(page, x, y, finger: tapper)
-      :wobble => tab.finger_move(page, x + 20.0, y, finger: tapper)
-      :slide_off => tab.finger_move(page, x - button.width / 2.0 - 5.0, y, finger: tapper)
-      :up => tab.finger_up(finger: tapper)
-      :other_down => tab.finger_down(page, bare_x, bare_y, finger: holder)
-      :other_wander => tab.finger_move(page, bare_x + 40.0, bare_y, finger: holder)
-      :other_slide_on => tab.finger_move(page, x, y, finger: holder)
-      :other_up => tab.finger_up(finger: holder)
+      :down => tab.finger_down(page, x, y, finger: tapping_finger)
+      :wobble => tab.finger_move(page, x + 20.0, y, finger: tapping_finger)
+      :slide_off => tab.finger_move(page, x - button.width / 2.0 - 5.0, y, finger: tapping_finger)
+      :up => tab.finger_up(finger: tapping_finger)
+      :other_down => tab.finger_down(page, bare_x, bare_y, finger: holding_finger)
+      :other_wander => tab.finger_move(page, bare_x + 40.0, bare_y, finger: holding_finger)
+      :other_slide_on => tab.finger_move(page, x, y, finger: holding_finger)
+      :other_up => tab.finger_up(finger: holding_finger)
       :interrupt => tab.cancel_touch()
     }
   }
@@ -258,8 +251,8 @@ test "a finger that strays on a button doesn't keep another from taking hold" {
   tab = open_phone()
   go_to(tab, :run)
   touch(tab, "Mute")
-  tab.finger_move("Mute", 44.0, 24.0, finger: tapper)
-  take_hold(tab)
+  tab.finger_move("Mute", 44.0, 24.0, finger: tapping_finger)
+  take_hold(tab, :finger)
   expect tab.is_visible("Rolling")
 }
 

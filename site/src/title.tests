@@ -1,11 +1,12 @@
-import test_tabs { BrowserTab, css, open_tab, wait }
+import test_tabs { BrowserTab, css, wait }
+import ./helpers/player { drop_orange, open_game }
 import ./helpers/readings { is_inside }
 
 with test_tabs
 
 test "the chosen trail is the one that's run, and is still chosen on the way back" {
   (trail, first_hazard) = each(("The Millstream", "The Icefall"), ("The North Face", "The Serac"))
-  tab = open_tab("/")
+  tab = open_game()
   expect tab.is_checked("The Goat Track")
   tab.click(trail)
   tab.click("Drop the orange")
@@ -16,8 +17,7 @@ test "the chosen trail is the one that's run, and is still chosen on the way bac
 }
 
 test "nothing starts until the orange is dropped, which Space does too" {
-  tab = open_tab("/")
-  tab.set_frame_rate(10)
+  tab = open_game()
   tab.press("r")
   tab.press("p")
   wait(3s)
@@ -26,7 +26,7 @@ test "nothing starts until the orange is dropped, which Space does too" {
 }
 
 test "the guide gives each coat's protection against each hazard" {
-  tab = open_tab("/")
+  tab = open_game()
   tab.click("How to play")
   expect tab.texts(css("th")) == ["Coat", "Drops", "Rocks", "Thorns"]
   expect tab.texts(css("td")).chunks(4).map(row => row.join(" "))
@@ -38,7 +38,7 @@ test "the guide gives each coat's protection against each hazard" {
 }
 
 test "the guide has a key to every color on the map, and explains going back" {
-  tab = open_tab("/")
+  tab = open_game()
   tab.resize(360, 700)
   tab.click("How to play")
   expect tab.has_text(css("dialog"), "B or “Go back” returns to the latest")
@@ -51,8 +51,7 @@ test "the guide has a key to every color on the map, and explains going back" {
   })
 
   tab.click("Got it")
-  tab.click("The Millstream")
-  tab.click("Drop the orange")
+  drop_orange(tab, :millstream)
 
   // These are the places on the Millstream where each ground first comes.
   places = [1, 3, 6, 7, 9, 4, 12, 23]
@@ -64,7 +63,7 @@ test "the guide has a key to every color on the map, and explains going back" {
 }
 
 test "the guide explains Undo, and lists its key" {
-  tab = open_tab("/")
+  tab = open_game()
   tab.click("How to play")
   expect tab.has_text(css("dialog"), "U or “Undo” puts the orange where it was")
   expect tab.texts(css("dialog footer small"))
@@ -81,7 +80,7 @@ fn breaks_between_entries(tab: BrowserTab) -> Bool {
 }
 
 test "the guide keeps each key on the same line as its job" {
-  tab = open_tab("/")
+  tab = open_game()
   tab.click("How to play")
   (width, height) = each((1280, 800), (800, 370), (360, 700))
   tab.resize(width, height)
@@ -91,7 +90,7 @@ test "the guide keeps each key on the same line as its job" {
 // From 560 up, the guide gets no wider.
 test "at any width, the guide's list of keys breaks only between its entries" {
   set_time_limit(2m)
-  tab = open_tab("/")
+  tab = open_game()
   tab.click("How to play")
   var broken = List<Int>()
   for width in 360..=560 by 4 {
@@ -103,7 +102,7 @@ test "at any width, the guide's list of keys breaks only between its entries" {
 }
 
 test "the keyboard alone can find out what the marks beside a trail mean" {
-  tab = open_tab("/")
+  tab = open_game()
   tab.press("tab")
   tab.press("enter")
   expect tab.has_text(css("dialog"), "Easy peeler")
@@ -112,7 +111,7 @@ test "the keyboard alone can find out what the marks beside a trail mean" {
 }
 
 test "whatever a tooltip says, the guide says too" {
-  tab = open_tab("/")
+  tab = open_game()
   tab.store(:local, "logbook", `{"bests":{"goat_track":{"ribbons":["chilled"],"freshness":72}}}`)
   rosettes = [1, 2, 3].map(place => ".trail:first-child .rosette:nth-child({place})")
   tips = (rosettes + [".best"]).map(target => {
@@ -128,7 +127,7 @@ test "whatever a tooltip says, the guide says too" {
 }
 
 test "a saved run that has one ribbon four times counts as damaged" {
-  tab = open_tab("/")
+  tab = open_game()
   ribbons = `["chilled","chilled","chilled","chilled"]`
   tab.store(:local, "logbook", `{"bests":{"millstream":{"freshness":7,"ribbons":` + ribbons + "}}}")
   tab.reload()
@@ -136,7 +135,7 @@ test "a saved run that has one ribbon four times counts as damaged" {
 }
 
 test "each trail shows its own best, and a damaged logbook counts as an empty one" {
-  tab = open_tab("/")
+  tab = open_game()
   tab.store(:local, "logbook", `{"bests":{"millstream":{"ribbons":["chilled"],"freshness":72}}}`)
   tab.reload()
   expect tab.texts(css(".trail:nth-child(2) .best")) == ["72%"]

@@ -1,8 +1,6 @@
-import test_tabs { BrowserTab, becomes_true, css, open_blank_tab, wait }
+import test_tabs { BrowserTab, becomes_true, css, wait }
 import ./helpers/expected { expect_held_finish, expect_practice_finish, expect_to_wait_at }
-import ./helpers/player {
-  hold_down_the_millstream, hold_to_the_picnic, start_rolling, wait_for_picnic,
-}
+import ./helpers/player { open_phone, start_run, wait_for_picnic }
 import ./helpers/readings { all_blows, is_inside, position, records, ribbons_marked_new, standing }
 
 with test_tabs
@@ -22,7 +20,8 @@ fn expect_no_offer(tab: BrowserTab) {
 
 test "U undoes a slip of B, once, and the run wins its ribbon" {
   set_time_limit(5m)
-  tab = hold_down_the_millstream(55s)
+  tab = start_run(:millstream, held_by: :space)
+  wait(55s)
   before = position(tab)
   tab.press("b")
   expect standing(tab) == "Harbor Gulls, 77%, 6, Practice" and position(tab) != before
@@ -42,7 +41,8 @@ test "U undoes a slip of B, once, and the run wins its ribbon" {
 
 test "one U takes back four presses of B, which reached the summit" {
   set_time_limit(5m)
-  tab = hold_down_the_millstream(28s)
+  tab = start_run(:millstream, held_by: :space)
+  wait(28s)
   for _ in 0..4 { tab.press("b") }
   expect standing(tab) == "The Icefall, 100%, 1" and is_offered(tab)
   tab.press("u")
@@ -52,7 +52,8 @@ test "one U takes back four presses of B, which reached the summit" {
 
 test "the button forgets the bounces since the slip, and pressing it isn't a hold" {
   set_time_limit(5m)
-  tab = hold_down_the_millstream(26s)
+  tab = start_run(:millstream, held_by: :space)
+  wait(26s)
   before = position(tab)
   tab.press("b")
   expect standing(tab) == "The Rapids, 100%, 3, Practice"
@@ -74,14 +75,15 @@ test "the button forgets the bounces since the slip, and pressing it isn't a hol
 // The Hedge's mark is at 24.7 seconds, and the orange waits there for one.
 test "the offer ends 3 seconds from the mark, and the run is then practice for good" {
   set_time_limit(5m)
-  tab = hold_down_the_millstream(28s)
+  tab = start_run(:millstream, held_by: :space)
+  wait(28s)
   tab.press("b")
   expect standing(tab) == "The Hedge, 89%, 4, Practice"
   wait(1s + 2800ms)
   expect is_offered(tab)
   wait(400ms)
   expect_no_offer(tab)
-  hold_to_the_picnic(tab)
+  wait_for_picnic(tab, within: 70s)
   expect_practice_finish(tab)
   tab.click("Choose a trail")
   expect records(tab) == ["", "", ""]
@@ -89,7 +91,8 @@ test "the offer ends 3 seconds from the mark, and the run is then practice for g
 
 test "going back again renews the offer, a pause keeps it up, and the pause's button takes it" {
   set_time_limit(5m)
-  tab = hold_down_the_millstream(28s)
+  tab = start_run(:millstream, held_by: :space)
+  wait(28s)
   before = position(tab)
   for _ in 0..2 {
     tab.press("b")
@@ -108,12 +111,13 @@ test "going back again renews the offer, a pause keeps it up, and the pause's bu
 
 test "there's no offer after R, or after trying a hazard again from the finish" {
   set_time_limit(5m)
-  tab = hold_down_the_millstream(28s)
+  tab = start_run(:millstream, held_by: :space)
+  wait(28s)
   tab.press("b")
   tab.press("r")
   expect standing(tab) == "The Icefall, 100%, 1"
   expect_no_offer(tab)
-  hold_to_the_picnic(tab)
+  wait_for_picnic(tab, within: 70s)
   expect tab.is_visible("74% fresh, in 67 mm of coat")
   expect ribbons_marked_new(tab) == ["Still chilled"]
   tab.click("Try again: The Rapids")
@@ -123,7 +127,8 @@ test "there's no offer after R, or after trying a hazard again from the finish" 
 
 test "B brings no offer as the orange coasts past the line, but the next slip does" {
   set_time_limit(5m)
-  tab = hold_down_the_millstream(64s)
+  tab = start_run(:millstream, held_by: :space)
+  wait(64s)
   expect becomes_true(5s, () => tab.stored(:local, "logbook") is not none)
   expect not tab.is_visible("Roll again")
   tab.press("b")
@@ -135,7 +140,8 @@ test "B brings no offer as the orange coasts past the line, but the next slip do
 
 test "starting over by its button ends the offer, and so does choosing a trail" {
   set_time_limit(2m)
-  tab = hold_down_the_millstream(8s)
+  tab = start_run(:millstream, held_by: :space)
+  wait(8s)
   tab.click("Go back")
   expect is_offered(tab)
   tab.press("p")
@@ -149,7 +155,8 @@ test "starting over by its button ends the offer, and so does choosing a trail" 
 
 test "the keyboard can undo by the button or in the pause, and the hold lasts" {
   set_time_limit(2m)
-  tab = hold_down_the_millstream(8s)
+  tab = start_run(:millstream, held_by: :space)
+  wait(8s)
   before = position(tab)
   tab.press("b")
   if each(true, false) {
@@ -170,11 +177,7 @@ test "the keyboard can undo by the button or in the pause, and the hold lasts" {
 
 test "a finger can undo, whether or not another is holding the orange" {
   set_time_limit(2m)
-  tab = open_blank_tab()
-  tab.add_touch_screen()
-  tab.resize(390, 800)
-  tab.visit("/")
-  tab.set_frame_rate(10)
+  tab = open_phone()
   tab.tap("Drop the orange")
   wait(3s)
   before = position(tab)
@@ -190,7 +193,8 @@ test "a finger can undo, whether or not another is holding the orange" {
 
 test "Undo is wholly in view, as tall as Pause, and covers nothing" {
   set_time_limit(5m)
-  tab = hold_down_the_millstream(26s)
+  tab = start_run(:millstream, held_by: :space)
+  wait(26s)
   tab.press("b")
   for (width, height) in [(360, 700), (800, 370), (1280, 800), (640, 320)] {
     tab.resize(width, height)
@@ -220,13 +224,15 @@ fn play_to_the_finish(tab: BrowserTab) -> (Text, List<List<Text>>) {
 
 test "after an undo, the same presses give the same finish as after a pause" {
   set_time_limit(10m)
-  paused = hold_down_the_millstream(22s)
+  paused = start_run(:millstream, held_by: :space)
+  wait(22s)
   for _ in 0..2 { paused.press("p") }
   expected = play_to_the_finish(paused)
   paused.store(:local, "logbook", `{"bests":{}}`)
   paused.close()
 
-  slipped = hold_down_the_millstream(22s)
+  slipped = start_run(:millstream, held_by: :space)
+  wait(22s)
   slipped.press("b")
   slipped.key_up("space")
   wait(3s)
@@ -250,7 +256,7 @@ fn rock_in_view(tab: BrowserTab, left: Int, right: Int) -> Int {
 
 test "the rocks that were smashed before a slip are smashed again once it's undone" {
   set_time_limit(5m)
-  tab = start_rolling()
+  tab = start_run(:goat_track)
   tab.resize(1200, 700)
   tab.key_down("space")
   wait(20s)

@@ -1,6 +1,6 @@
 // What tests of several subjects expect to find.
 import test_tabs { BrowserTab, css, wait }
-import ./player { hold_to_the_picnic }
+import ./player { wait_for_picnic }
 import ./readings { all_blows, blows_at, position, records, ribbons_marked_new, ribbons_won }
 
 pub fn expect_to_wait_at(tab: BrowserTab, expected: [Text]) {
@@ -19,7 +19,7 @@ pub const held_through_the_rapids: List<Text> = [
 
 // Holds on to the finish that the Millstream has with no slip, and finds it saved.
 pub fn expect_held_finish(tab: BrowserTab) {
-  hold_to_the_picnic(tab)
+  wait_for_picnic(tab, within: 70s)
   expect tab.is_visible("74% fresh, in 67 mm of coat")
   expect tab.is_visible("The Millstream, in 65.2 seconds")
   expect blows_at(tab, "The Rapids") == held_through_the_rapids
