@@ -6,10 +6,11 @@ import ./helpers/screens { Screen, screen_of }
 with test_tabs
 
 table buttons_on(screen: Screen) -> List<Text> {
-  :title   => ["The Millstream", "How to play", "Drop the orange"]
-  :guide   => ["Got it"]
-  :rolling => ["Mute", "Go back", "Pause"]
-  :paused  => ["Carry on", "Start over", "Choose a trail"]
+  :title  => ["The Millstream", "How to play", "Drop the orange"]
+  :guide  => ["Got it"]
+  :run    => ["Mute", "Go back", "Pause"]
+  :pause  => ["Carry on", "Start over", "Choose a trail"]
+  :finish => ["Roll again", "Choose a trail"]
 }
 
 // What the player knows of something that's down.
@@ -27,7 +28,7 @@ fn wander(tab: BrowserTab, edit presses: Map<Holder, Press>, edit dice: random.R
 
       // Only a key that has been in menus all along may press a button.
       if press.has_met_a_run or not is_key { expect tab.texts(css("h1, h2, .tag")) == before }
-    } else if is_key or screen is :title | :rolling {
+    } else if is_key or screen is :title | :run {
       take_hold(tab, holder)
       presses[holder] = Press {}
     }
@@ -51,7 +52,7 @@ test "in a run, the orange is held just when a key or a press is down, and the w
   var dice = random.new(each(1, 2, 3)), presses = Map<Holder, Press>()
   for _ in 0..300 {
     wander(tab, edit presses, edit dice)
-    if screen_of(tab) != :rolling { continue }
+    if screen_of(tab) != :run { continue }
 
     for _, edit press in presses { press.has_met_a_run = true }
     is_held = presses.any((_, press) => not press.has_left_window)
@@ -86,13 +87,13 @@ test "a key holds from whichever menu it went down in, however the run then star
     tab.key_down(key)
     tab.key_repeat(key)
     go(tab, to_run)
-    expect screen_of(tab) == :rolling and tab.is_visible("Rolling")
+    expect screen_of(tab) == :run and tab.is_visible("Rolling")
 
     // The key is now the run's, even back in a menu.
     tab.press("p")
     tab.key_repeat(key)
     tab.key_up(key)
-    expect screen_of(tab) == :paused
+    expect screen_of(tab) == :pause
     tab.press("p")
     expect tab.is_visible("Bouncing")
   }

@@ -2,34 +2,25 @@ import test_tabs { BrowserTab, wait }
 import ./helpers/expected { expect_held_finish, expect_practice_finish }
 import ./helpers/player { open_game, start_run, wait_for_picnic }
 import ./helpers/readings { is_muted, standing }
-import ./helpers/screens { Screen, screen_of }
+import ./helpers/screens { Screen, go_to, screen_of }
 
 with test_tabs
 
-// Loads the page afresh. A run is left far enough along to tell it from a new one.
-fn go_to(tab: BrowserTab, screen: Screen) {
-  tab.reload()
-  if screen == :guide { tab.click("How to play") }
-  if screen is :title | :guide { return }
-
-  tab.click("Drop the orange")
-  wait(500ms)
-  if screen == :paused { tab.click("Pause") }
-}
-
 table screen_after(screen: Screen, key: Str) -> Screen {
-  :rolling | "p" or "escape"               => :paused
-  :paused  | "p" or "escape" or "r" or "b" => :rolling
-  :guide   | "escape"                      => :title
-  _        | _                             => screen
+  :run   | "p" or "escape"               => :pause
+  :pause | "p" or "escape" or "r" or "b" => :run
+  :guide | "escape"                      => :title
+  _      | _                             => screen
 }
 
 test "a shortcut does its one job on every screen, however long it's held, and not with Ctrl" {
   set_time_limit(5m)
-  screen = each(Screen.all)
+  screen = each(Screen.title, Screen.guide, Screen.run, Screen.pause)
   tab = open_game()
   for key in ["p", "escape", "r", "b", "u", "m"] {
-    go_to(tab, screen)
+    // A run is left far enough along to tell it from a new one.
+    tab.reload()
+    go_to(tab, screen, run_time: 500ms)
     was_muted = is_muted(tab)
     if key != "escape" { tab.press("ctrl+{key}") }
     expect (screen_of(tab), is_muted(tab)) == (screen, was_muted)
@@ -42,7 +33,7 @@ test "a shortcut does its one job on every screen, however long it's held, and n
     }
 
     tab.key_up(key)
-    if screen is :rolling | :paused { expect tab.is_visible("In 50 m") == (key is "r" | "b") }
+    if screen is :run | :pause { expect tab.is_visible("In 50 m") == (key is "r" | "b") }
   }
 }
 

@@ -5,6 +5,7 @@ import ./helpers/player {
   wait_for_picnic,
 }
 import ./helpers/readings { is_muted, position, standing }
+import ./helpers/screens { Screen, go_to }
 
 with test_tabs
 
@@ -77,8 +78,6 @@ test "sliding off Pause or onto it presses nothing, and a lone finger presses ju
   expect is_muted(tab) and tab.is_visible("Carry on")
 }
 
-type Screen = title | guide | run | pause | finish
-
 // The part of the page that can be touched.
 table surface(screen: Screen) -> Str {
   :guide or :pause => "dialog"
@@ -92,28 +91,11 @@ table bare_place(screen: Screen) -> Str {
   :run              => ".gauge"
 }
 
-// Gets there from any screen but the finish, with the first trail chosen and the sound on. A run
-// has just gone back, so that it has every button, and is waiting.
-fn go_to(tab: BrowserTab, screen: Screen) {
+// Goes to a screen with the sound on. A run has just gone back, so it offers Undo, and is waiting.
+fn show_every_button(tab: BrowserTab, screen: Screen) {
   if is_muted(tab) { tab.press("m") }
-  if tab.count(css("dialog")) > 0 { tab.press("escape") }
-  if tab.count(css(".hud")) > 0 {
-    tab.press("p")
-    tab.click("Choose a trail")
-  }
-
-  if not tab.is_checked("The Goat Track") { tab.click("The Goat Track") }
-  if screen == :guide { tab.click("How to play") }
-  if screen is :title | :guide { return }
-
-  tab.click("Drop the orange")
-  if screen == :finish {
-    wait_for_picnic(tab, within: 70s)
-    return
-  }
-
-  wait(100ms)
-  tab.press("b")
+  go_to(tab, if screen == :pause { :run } else { screen })
+  if screen is :run | :pause { tab.press("b") }
   if screen == :pause { tab.press("p") }
 }
 
@@ -179,7 +161,7 @@ test "on each button, any tap does what one click does, and any other touch does
   screen = each(Screen.title, Screen.guide, Screen.run, Screen.pause)
   page = css(surface(screen))
   tab = open_phone()
-  go_to(tab, screen)
+  show_every_button(tab, screen)
   untouched = outcome(tab)
   for button in tab.bounding_boxes(css("{surface(screen)} :is(button, label)")) {
     for miss in misses {
@@ -193,12 +175,12 @@ test "on each button, any tap does what one click does, and any other touch does
     tab.pointer_up()
     clicked = outcome(tab)
     for motions in hits {
-      go_to(tab, screen)
+      show_every_button(tab, screen)
       perform(tab, screen, button, motions)
       expect outcome(tab) == clicked
     }
 
-    go_to(tab, screen)
+    show_every_button(tab, screen)
   }
 }
 
@@ -207,7 +189,7 @@ test "at the finish, any tap opens or closes a hazard once, and any other touch 
   set_time_limit(5m)
   tab = open_phone()
   tab.resize(800, 1200)
-  go_to(tab, :finish)
+  show_every_button(tab, :finish)
   opener = css(".opener", showing: "The Cornice")
   var is_open = false
   for motions in hits + misses {
@@ -220,7 +202,7 @@ test "at the finish, any tap opens or closes a hazard once, and any other touch 
 test "a holding finger presses nothing that has come up under it" {
   set_time_limit(2m)
   tab = open_phone()
-  go_to(tab, :pause)
+  show_every_button(tab, :pause)
   stage = tab.bounding_box(css("#stage"))
   buttons = tab.bounding_boxes(css("dialog button")).map(button => middle(button, stage))
   tab.press("p")
@@ -238,7 +220,7 @@ test "a holding finger presses nothing that has come up under it" {
 test "two fingers on buttons each press their own, in either order" {
   set_time_limit(2m)
   tab = open_phone()
-  go_to(tab, :run)
+  show_every_button(tab, :run)
   other = each("Mute", "Pause")
   touch(tab, "Mute", finger: 1)
   touch(tab, other, finger: 2)
@@ -249,7 +231,7 @@ test "two fingers on buttons each press their own, in either order" {
 test "a finger that strays on a button doesn't keep another from taking hold" {
   set_time_limit(2m)
   tab = open_phone()
-  go_to(tab, :run)
+  show_every_button(tab, :run)
   touch(tab, "Mute")
   tab.finger_move("Mute", 44.0, 24.0, finger: tapping_finger)
   take_hold(tab, :finger)
@@ -259,7 +241,7 @@ test "a finger that strays on a button doesn't keep another from taking hold" {
 test "a finger that scrolls the finish by a button doesn't press it" {
   set_time_limit(5m)
   tab = open_phone()
-  go_to(tab, :finish)
+  show_every_button(tab, :finish)
   tab.scroll_by(css(".backdrop"), 0.0, 2000.0)
   opener = css(".opener", showing: "The Cornice")
   before = tab.bounding_box(opener)
