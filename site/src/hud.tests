@@ -1,6 +1,7 @@
 import test_tabs { becomes_true, css, wait }
+import ./helpers/expected { too_bruised }
 import ./helpers/player { drop_orange, open_game, start_run, wait_for_picnic }
-import ./helpers/readings { color_in_section, is_inside }
+import ./helpers/readings { color_in_section, is_inside, ribbons_won }
 
 with test_tabs
 
@@ -151,4 +152,14 @@ test "the gauge draws snow far lighter than the empty room outside it" {
     (snow, room) = (color_in_section(tab, side, 54.75), color_in_section(tab, side, 104.25))
     expect snow.0 - room.0 > 100 and snow.1 - room.1 > 100 and snow.2 - room.2 > 100
   }
+}
+
+test "an orange that's fresh enough is still advised about its coat, after the last hazard" {
+  set_time_limit(5m)
+  tab = start_run(:millstream, held_by: :space)
+  wait(62s)
+  expect tab.is_visible("Aim for 16 mm or less") and not tab.is_visible(too_bruised)
+  expect tab.texts(css(".readiness:not(.ready)")) == ["67 mm of coat"]
+  wait_for_picnic(tab)
+  expect ribbons_won(tab) == ["Still chilled"] and not tab.is_visible(too_bruised)
 }

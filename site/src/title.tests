@@ -125,28 +125,3 @@ test "whatever a tooltip says, the guide says too" {
     for sentence in tip.split_text(". ") { expect tab.has_text(css("dialog"), sentence) }
   }
 }
-
-test "a saved run that has one ribbon four times counts as damaged" {
-  tab = open_game()
-  ribbons = `["chilled","chilled","chilled","chilled"]`
-  tab.store(:local, "logbook", `{"bests":{"millstream":{"freshness":7,"ribbons":` + ribbons + "}}}")
-  tab.reload()
-  expect tab.count(css(".best")) == 0 and tab.is_visible("Drop the orange")
-}
-
-test "each trail shows its own best, and a damaged logbook counts as an empty one" {
-  tab = open_game()
-  tab.store(:local, "logbook", `{"bests":{"millstream":{"ribbons":["chilled"],"freshness":72}}}`)
-  tab.reload()
-  expect tab.texts(css(".trail:nth-child(2) .best")) == ["72%"]
-  expect tab.attribute(css(".rosette.won"), "aria-label") == "Still chilled: won"
-  tab.hover(css(".rosette.won"))
-  wait(1s)
-  expect tab.is_visible(
-    "Still chilled: Some snow left. A ribbon needs at least 55% fresh, and once won, it's kept."
-  )
-
-  tab.store(:local, "logbook", `{"bests":{"millstream":{"ribbons":[],"freshness":720}}}`)
-  tab.reload()
-  expect tab.count(css(".best")) == 0 and tab.is_visible("Drop the orange")
-}

@@ -1,7 +1,10 @@
 // What tests of several subjects expect to find.
 import test_tabs { BrowserTab, css, wait }
 import ./player { wait_for_picnic }
-import ./readings { all_blows, blows_at, position, records, ribbons_marked_new, ribbons_won }
+import ./readings {
+  all_blows, blows_at, is_above_buttons, is_inside, position, records, ribbons_marked_new,
+  ribbons_won,
+}
 
 pub fn expect_to_wait_at(tab: BrowserTab, expected: [Text]) {
   wait(800ms)
@@ -46,4 +49,33 @@ pub fn expect_blows_to_add_up(tab: BrowserTab) {
 
   expect tab.texts(css(".cutaway td:last-child"))
     == totals.map(total => if total == 0 { "none" } else { "{total}" })
+}
+
+// What the gauge and the finish both say of a ruined orange.
+pub const too_bruised = "Too bruised for ribbons: they need 55% fresh."
+
+// Opens every hazard, and scrolls from top to bottom. Each of `targets` has to come wholly into
+// view.
+pub fn expect_to_reach(tab: BrowserTab, targets: Str, count: Int) {
+  for hazard in tab.texts(css(".opener strong")) { tab.click(css(".opener strong", text: hazard)) }
+  for (width, height) in [(360, 700), (800, 370), (1280, 800)] {
+    tab.resize(width, height)
+    tab.scroll_by(css(".backdrop"), 0.0, -9000.0)
+    expect not tab.overflows_horizontally(css(".backdrop"))
+
+    var seen = Set<Int>()
+    for _ in 0..30 {
+      (list, picture) = (tab.bounding_box(css(".encounters")), tab.bounding_box(css(".section")))
+      for index, box in tab.bounding_boxes(css(targets)) {
+        expect box.x > list.x - 1.0 and box.x + box.width < list.x + list.width + 1.0
+        is_clear = is_above_buttons(tab, box, width) and not box.overlaps(picture)
+        if is_clear and is_inside(box, width, height) { seen.add(index) }
+      }
+
+      if seen.size == count { break }
+      tab.scroll_by(css(".backdrop"), 0.0, F64(height) / 2.0)
+    }
+
+    expect seen.size == count
+  }
 }
