@@ -1,9 +1,145 @@
+// What holds the orange, and for how long.
 import random
-import test_tabs { BrowserTab, css }
-import ./helpers/player { Holder, let_go, open_game, take_hold, tap, wait_for_picnic }
+import test_tabs { BrowserTab, css, wait }
+import ./helpers/expected { expect_held_finish, expect_practice_finish }
+import ./helpers/player {
+  Holder, holding_finger, let_go, open_game, open_phone, start_run, take_hold, tap, wait_for_picnic,
+}
+import ./helpers/readings { standing }
 import ./helpers/screens { Screen, screen_of }
 
 with test_tabs
+
+test "the orange rolls while a key is held, and bounces once it's let go" {
+  tab = start_run(:goat_track)
+  expect tab.is_visible("Bouncing")
+  key = each("space", "down")
+  tab.key_down(key)
+  wait(1s)
+  expect tab.is_visible("Rolling")
+  tab.key_up(key)
+  expect tab.is_visible("Bouncing")
+}
+
+test "with a key and the mouse both down, letting go of one still holds" {
+  tab = start_run(:goat_track)
+  tab.point_at(css("#stage"), 600.0, 300.0)
+  tab.pointer_down()
+  tab.key_down("space")
+  tab.key_up("space")
+  expect tab.is_visible("Rolling")
+  tab.pointer_up()
+  expect tab.is_visible("Bouncing")
+}
+
+test "a finger holds the orange, even over the gauge" {
+  tab = open_phone()
+  tab.tap("Drop the orange")
+  tab.finger_down(css("#stage"), 200.0, each(300.0, 650.0))
+  expect tab.is_visible("Rolling")
+  tab.finger_up()
+  expect tab.is_visible("Bouncing")
+}
+
+test "an orange goes on rolling after a pause, if Space was never let go" {
+  tab = start_run(:goat_track, held_by: :space)
+  tab.press("p")
+  tab.press("p")
+  wait(2s)
+  expect tab.is_visible("Rolling")
+}
+
+test "whatever holds the button holds it until it's let go, in a pause or after one" {
+  set_time_limit(5m)
+  tab = start_run(:goat_track)
+  holder = each(Holder.all)
+  is_let_go_in_pause = each(true, false)
+
+  // Enter presses "Carry on", and after a Tab it presses "Start over".
+  for way_out in ["p", "escape", "enter", "tab enter"] {
+    take_hold(tab, holder)
+
+    // A finger that slides still holds.
+    if holder == :finger {
+      tab.finger_move(css("#stage"), 80.0, 300.0, finger: holding_finger)
+    }
+
+    tab.press("p")
+    if is_let_go_in_pause { let_go(tab, holder) }
+    expect tab.is_visible("Carry on")
+
+    for key in way_out.split(' ') { tab.press(key) }
+    expect not tab.is_visible("Carry on")
+    if not is_let_go_in_pause {
+      expect tab.is_visible("Rolling")
+      let_go(tab, holder)
+    }
+
+    expect tab.is_visible("Bouncing")
+  }
+}
+
+test "letting go of Space after clicking Pause leaves the game paused" {
+  tab = start_run(:goat_track, held_by: :space)
+  tab.click("Pause")
+  tab.key_repeat("space")
+  tab.key_up("space")
+  expect tab.is_visible("Carry on")
+}
+
+test "leaving the tab pauses, and lets go of a key whose release would be missed" {
+  tab = start_run(:goat_track)
+  tab.key_down("down")
+  if each(true, false) { tab.press("p") }
+  tab.hide()
+  tab.show()
+  tab.click("Carry on")
+  expect tab.is_visible("Bouncing")
+}
+
+fn slip_and_pause() -> BrowserTab {
+  tab = start_run(:millstream, held_by: :space)
+  wait(28s)
+  tab.press("b")
+  tab.key_up("space")
+  tab.press("p")
+  tab
+}
+
+test "a key that goes down in the pause holds the orange after an undo" {
+  set_time_limit(5m)
+  tab = slip_and_pause()
+  tab.key_down(each("space", "down"))
+  tab.press("u")
+  expect tab.is_visible("Get ready…") and tab.is_visible("Rolling")
+  expect_held_finish(tab)
+}
+
+test "Space that goes down and comes up in the pause carries on, and doesn't hold" {
+  set_time_limit(5m)
+  tab = slip_and_pause()
+  tab.press("space")
+  expect not tab.is_visible("Carry on") and tab.is_visible("Bouncing")
+}
+
+test "Space that goes down at the finish holds the orange after B, and then presses nothing" {
+  set_time_limit(5m)
+  tab = start_run(:millstream, held_by: :space)
+  wait(60s)
+  wait_for_picnic(tab, within: 70s)
+  tab.key_up("space")
+  tab.key_down("space")
+  tab.press("b")
+  expect standing(tab) == "The picnic, 74%, 7, Practice"
+  expect tab.is_visible("Get ready…") and tab.is_visible("Rolling")
+  wait_for_picnic(tab, within: 70s)
+  tab.focus("Roll again")
+  tab.key_repeat("space")
+  tab.key_up("space")
+  expect tab.is_visible("74% fresh, in 67 mm of coat")
+  expect tab.is_visible("The Millstream, in 65.2 seconds")
+  expect_practice_finish(tab)
+}
 
 table buttons_on(screen: Screen) -> List<Text> {
   :title  => ["The Millstream", "How to play", "Drop the orange"]

@@ -1,3 +1,4 @@
+// The map, the hints and the gauge.
 import test_tabs { becomes_true, css, wait }
 import ./helpers/expected { too_bruised }
 import ./helpers/player { drop_orange, open_game, start_run, wait_for_picnic }

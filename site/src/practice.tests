@@ -1,3 +1,4 @@
+// Going back, and the practice run that follows.
 import test_tabs { BrowserTab, becomes_true, css, wait }
 import ./helpers/expected {
   expect_blows_to_add_up, expect_practice_finish, held_through_the_rapids,

@@ -1,9 +1,23 @@
+// The slope, as the canvas shows it.
 import test_tabs { BrowserTab, TestColor, becomes_true, css, wait }
 import ./helpers/player { start_run }
 import ./helpers/readings { color_in_section }
 import ./rules/trails { Trail, play }
 
 with test_tabs
+
+test "the slope shows the orange, and the snow that it gathers" {
+  tab = start_run(:goat_track)
+  tab.resize(1200, 700)
+  tab.key_down("space")
+  wait(5s)
+
+  // At this size a unit is a pixel, and the camera keeps the orange 27% of the way across.
+  column = List.filled_by(50, row => tab.color_at(css("#stage"), 312.0, 300.0 + F64(row) * 3.0))
+  fruit = column.find_where(color => (color.r, color.g, color.b) == (0xff, 0x8c, 0x1a))
+    else panic("the orange isn't drawn")
+  expect column[fruit - 6..fruit].any(color => (color.r, color.g, color.b) == (0xf6, 0xfb, 0xff))
+}
 
 // At 1200 by 700 a unit is a pixel, and the camera keeps the orange 27% of the way across.
 const center_x = 324.0

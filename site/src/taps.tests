@@ -1,3 +1,4 @@
+// Taps on buttons, with one finger or two.
 import test_tabs { BoundingBox, BrowserTab, css, wait }
 import ./helpers/expected { expect_held_finish, expect_to_wait_at }
 import ./helpers/player {

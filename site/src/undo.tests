@@ -1,3 +1,4 @@
+// Undoing a slip of "Go back".
 import test_tabs { BrowserTab, becomes_true, css, wait }
 import ./helpers/expected { expect_held_finish, expect_practice_finish, expect_to_wait_at }
 import ./helpers/player { open_phone, start_run, wait_for_picnic }

@@ -1,0 +1,59 @@
+// Pausing, carrying on and starting over.
+import test_tabs { BrowserTab, css, wait }
+import ./helpers/player { start_run }
+
+with test_tabs
+
+fn distance(tab: BrowserTab) -> List<Text> { tab.texts(css(".forecast small")) }
+
+test "a pause stops the orange, and there's a moment to get ready afterward" {
+  set_time_limit(2m)
+  tab = start_run(:goat_track)
+  wait(2s)
+  way = each("p", "escape", "button")
+  if way == "button" { tab.click("Pause") } else { tab.press(way) }
+  paused_at = distance(tab)
+  wait(2s)
+  expect tab.is_visible("Carry on") and distance(tab) == paused_at
+
+  if way == "button" { tab.click("Carry on") } else { tab.press(way) }
+  tab.key_down("space")
+  wait(800ms)
+  expect tab.is_visible("Get ready…") and tab.is_visible("Rolling") and distance(tab) == paused_at
+  wait(1s)
+  expect not tab.is_visible("Get ready…") and distance(tab) != paused_at
+
+  // The Pause button may have the focus back, and Space mustn't press it.
+  tab.key_up("space")
+  expect tab.is_visible("Bouncing") and not tab.is_visible("Carry on")
+}
+
+test "holding Escape down leaves the game paused" {
+  tab = start_run(:goat_track)
+  tab.key_down("escape")
+  tab.key_repeat("escape")
+  expect tab.is_visible("Carry on")
+}
+
+test "in a pause, R starts over, and Ctrl+P is left to the browser" {
+  tab = start_run(:goat_track)
+  tab.press("p")
+  key = each("r", "ctrl+p")
+  tab.press(key)
+  expect tab.is_visible("Carry on") == (key == "ctrl+p")
+}
+
+test "starting over forgets the bruises, from the keyboard or from a pause" {
+  set_time_limit(2m)
+  tab = start_run(:goat_track)
+  wait(9s)
+  expect tab.texts(css(".freshness")) == ["84% fresh"]
+  if each(true, false) {
+    tab.press("r")
+  } else {
+    tab.click("Pause")
+    tab.click("Start over")
+  }
+
+  expect tab.texts(css(".freshness")) == ["100% fresh"] and distance(tab) == ["In 50 m"]
+}
