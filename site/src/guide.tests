@@ -59,23 +59,19 @@ fn breaks_between_entries(tab: BrowserTab) -> Bool {
     and not tab.overflows_horizontally(css("dialog footer, dialog footer small"))
 }
 
-test "the guide keeps each key on the same line as its job" {
-  tab = open_game()
-  tab.click("How to play")
-  (width, height) = each((1280, 800), (800, 370), (360, 700))
-  tab.resize(width, height)
-  expect breaks_between_entries(tab)
-}
-
-// From 560 up, the guide gets no wider.
 test "at any width, the guide's list of keys breaks only between its entries" {
   set_time_limit(2m)
   tab = open_game()
   tab.click("How to play")
-  var broken = List<Int>()
-  for width in 360..=560 by 4 {
-    tab.resize(width, 700)
-    if not breaks_between_entries(tab) { broken.push(width) }
+
+  // From 560 up, the guide gets no wider, so a short window and a large one stand for the rest.
+  var windows: List<(Int, Int)> = [(800, 370), (1280, 800)]
+  for width in 360..=560 by 4 { windows.push((width, 700)) }
+
+  var broken = List<(Int, Int)>()
+  for (width, height) in windows {
+    tab.resize(width, height)
+    if not breaks_between_entries(tab) { broken.push((width, height)) }
   }
 
   expect broken.size == 0

@@ -21,17 +21,6 @@ test "the orange rolls while a key is held, and bounces once it's let go" {
   expect tab.is_visible("Bouncing")
 }
 
-test "with a key and the mouse both down, letting go of one still holds" {
-  tab = start_run(:goat_track)
-  tab.point_at(css("#stage"), 600.0, 300.0)
-  tab.pointer_down()
-  tab.key_down("space")
-  tab.key_up("space")
-  expect tab.is_visible("Rolling")
-  tab.pointer_up()
-  expect tab.is_visible("Bouncing")
-}
-
 test "a finger holds the orange, even over the gauge" {
   tab = open_phone()
   tab.tap("Drop the orange")

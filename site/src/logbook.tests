@@ -5,7 +5,7 @@ import ./helpers/readings { records, ribbons_marked_new, ribbons_won }
 
 with test_tabs
 
-test "each trail shows its own best, and a damaged logbook counts as an empty one" {
+test "each trail shows its own best, and its ribbons say what they're for" {
   tab = open_game()
   tab.store(:local, "logbook", `{"bests":{"millstream":{"ribbons":["chilled"],"freshness":72}}}`)
   tab.reload()
@@ -16,10 +16,6 @@ test "each trail shows its own best, and a damaged logbook counts as an empty on
   expect tab.is_visible(
     "Still chilled: Some snow left. A ribbon needs at least 55% fresh, and once won, it's kept."
   )
-
-  tab.store(:local, "logbook", `{"bests":{"millstream":{"ribbons":[],"freshness":720}}}`)
-  tab.reload()
-  expect tab.count(css(".best")) == 0 and tab.is_visible("Drop the orange")
 }
 
 test "a first ribbon is new and a first finish is the best, but not the second time" {

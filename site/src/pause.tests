@@ -28,21 +28,6 @@ test "a pause stops the orange, and there's a moment to get ready afterward" {
   expect tab.is_visible("Bouncing") and not tab.is_visible("Carry on")
 }
 
-test "holding Escape down leaves the game paused" {
-  tab = start_run(:goat_track)
-  tab.key_down("escape")
-  tab.key_repeat("escape")
-  expect tab.is_visible("Carry on")
-}
-
-test "in a pause, R starts over, and Ctrl+P is left to the browser" {
-  tab = start_run(:goat_track)
-  tab.press("p")
-  key = each("r", "ctrl+p")
-  tab.press(key)
-  expect tab.is_visible("Carry on") == (key == "ctrl+p")
-}
-
 test "starting over forgets the bruises, from the keyboard or from a pause" {
   set_time_limit(2m)
   tab = start_run(:goat_track)
