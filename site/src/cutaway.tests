@@ -5,7 +5,8 @@ import ./helpers/player { start_run, wait_for_picnic }
 import ./helpers/readings { color_in_section, ribbons_won }
 import ./rules/material { Material }
 import ./rules/orange { Orange }
-import ./rules/trails { Trail, follow }
+import ./rules/presses { follow }
+import ./rules/trails { Trail }
 
 with test_tabs
 

@@ -2,7 +2,8 @@
 import test_tabs { BrowserTab, TestColor, becomes_true, css, wait }
 import ./helpers/player { start_run }
 import ./helpers/readings { color_in_section }
-import ./rules/trails { Trail, play }
+import ./rules/presses { play }
+import ./rules/trails { Trail }
 
 with test_tabs
 

@@ -1,5 +1,6 @@
+import ../rules/presses { play }
 import ../rules/run { Run }
-import ../rules/trails { Trail, play }
+import ../rules/trails { Trail }
 
 // How far the orange's surface is from a rock as it's drawn, which is negative if they overlap, and
 // the direction from the orange's center to the nearest part of that rock.

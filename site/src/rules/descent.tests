@@ -1,13 +1,11 @@
 import ./body { step_seconds }
+import ./presses { is_held_in }
 import ./trails { Trail }
 
-// The button follows `holds`, over and over, by the run's own clock.
-fn is_held_in(descent: Descent, holds: [Bool]) -> Bool {
-  holds.get(descent.run.steps / 37 % max(holds.size, 1)) else true
-}
-
 fn play_on(edit descent: Descent, route: Route, holds: [Bool]) {
-  while not descent.run.has_arrived(route) { _ = descent.step(route, is_held_in(descent, holds)) }
+  while not descent.run.has_arrived(route) {
+    _ = descent.step(route, is_held_in(descent.run, holds))
+  }
 }
 
 fn played(route: Route, holds: [Bool]) -> Descent {
@@ -107,7 +105,7 @@ test "however a trail is practiced, each pass is shown for just 3 seconds, the l
   hazards = descent.marks.size - 1
   descent.go_back_to(1)
   while not descent.run.has_arrived(route) {
-    _ = descent.step(route, is_held_in(descent, holds))
+    _ = descent.step(route, is_held_in(descent.run, holds))
     if descent.pass_to_show() is some(pass) { steps_shown.get_or_insert(pass.hazard.name, 0) += 1 }
   }
 

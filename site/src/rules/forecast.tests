@@ -1,3 +1,4 @@
+import ./presses { is_held_in }
 import ./trails { Trail }
 
 test "every blow comes from the hazard that was forecast, however the orange is played" (
@@ -8,7 +9,7 @@ test "every blow comes from the hazard that was forecast, however the orange is 
   while not run.has_arrived(route) {
     expected = forecast(run, route)
     knocks_before = run.knocks.size
-    _ = run.step(route, holds.get(run.steps / 37 % max(holds.size, 1)) else true)
+    _ = run.step(route, is_held_in(run, holds))
     for knock in run.knocks[knocks_before..] { expect expected?.hazard == some(knock.hazard) }
   }
 

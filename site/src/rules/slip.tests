@@ -1,13 +1,12 @@
 import ./body { step_seconds }
+import ./presses { is_held_in }
 import ./trails { Trail }
 
 expect F64(steps_to_undo) * step_seconds == 3.0
 
-// The button follows `holds`, over and over, by the run's own clock.
 fn play_for(edit undoable: Undoable, route: Route, steps: Int, holds: [Bool] = []) {
   for _ in 0..steps {
-    is_held = holds.get(undoable.descent.run.steps / 37 % max(holds.size, 1)) else true
-    _ = undoable.step(route, is_held)
+    _ = undoable.step(route, is_held_in(undoable.descent.run, holds))
   }
 }
 

@@ -1,17 +1,8 @@
 import ./material { Material }
 import ./orange { side_count }
+import ./presses { follow, play }
 import ./run { Change, Event, Run }
 import ./verdict { encounters, ribbons_won_by }
-
-// Starts with the button held, and lets go or presses again at each of these places.
-pub fn follow(route: Route, switches: [F64]) -> Run {
-  var run = Run(route)
-  while not run.has_arrived(route) {
-    _ = run.step(route, switches.count(x => x <= run.body.x) % 2 == 0)
-  }
-
-  run
-}
 
 // Where to let go and press again, to win every ribbon.
 pub table winning_switches(trail: Trail) -> List<F64> {
@@ -47,23 +38,6 @@ test "each hazard's share of the bruising is reported once" {
   report = encounters(route, run.knocks)
   expect report.sum(encounter => encounter.bruise()) == run.orange.total_bruise()
   expect report.sum(encounter => encounter.blows.size) == run.knocks.size
-}
-
-// Plays a trail with the button held and let go in turn, for each of these counts of steps, over
-// and over. `watch` is given the run before and after each step, and that step's events.
-pub fn play(route: Route, spells: [u8], watch: fn(Run, Run, [Event])) -> Run {
-  var run = Run(route), spell = 0
-  while not run.has_arrived(route) {
-    for _ in 0..=Int(spells.get(spell % max(spells.size, 1)) else 0) {
-      before = copy run
-      events = run.step(route, spells.is_empty() or spell % 2 == 0)
-      watch(before, run, events)
-    }
-
-    spell += 1
-  }
-
-  run
 }
 
 test "however a trail is played, each cliff, bramble and gull strikes once" (spells: List<u8>) {
