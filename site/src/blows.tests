@@ -1,6 +1,8 @@
 // The finish's list of the blows from each hazard.
 import test_tabs { css, wait }
-import ./helpers/expected { expect_blows_to_add_up, expect_to_reach, held_through_the_rapids }
+import ./helpers/expected {
+  expect_blows_to_add_up, expect_held_figures, expect_to_reach, held_through_the_rapids,
+}
 import ./helpers/player { open_game, play_trail, start_run, wait_for_picnic }
 import ./helpers/readings { blows_at }
 
@@ -10,8 +12,7 @@ test "a hazard opens to list its blows, and they add up to the cutaway's bruises
   set_time_limit(5m)
   tab = open_game()
   play_trail(tab, :millstream, held_by: :space)
-  expect tab.is_visible("74% fresh, in 67 mm of coat")
-  expect tab.is_visible("The Millstream, in 65.2 seconds")
+  expect_held_figures(tab)
   expect blows_at(tab, "The Rapids") == held_through_the_rapids
   expect_blows_to_add_up(tab)
 

@@ -2,15 +2,10 @@
 import test_tabs { BrowserTab, css, wait }
 import ./helpers/expected { expect_to_reach }
 import ./helpers/player { Holder, open_game, play_trail, start_run, wait_for_picnic }
-import ./helpers/readings { all_blows, is_above_buttons, is_inside }
+import ./helpers/readings { all_blows, is_above_buttons, is_inside, stage_color }
 import ./rules/trails { Trail }
 
 with test_tabs
-
-fn stage_color(tab: BrowserTab, x: F64, y: F64) -> (Int, Int, Int) {
-  color = tab.color_at(css("#stage"), x, y)
-  (color.r, color.g, color.b)
-}
 
 const blanket_red = (0xe0, 0x47, 0x3a)
 const blanket_pink = (0xf4, 0xa3, 0x97)

@@ -1,7 +1,7 @@
 // What holds the orange, and for how long.
 import random
 import test_tabs { BrowserTab, css, wait }
-import ./helpers/expected { expect_held_finish, expect_practice_finish }
+import ./helpers/expected { expect_held_figures, expect_held_finish, expect_practice_finish }
 import ./helpers/player {
   Holder, holding_finger, let_go, open_game, open_phone, start_run, take_hold, tap, wait_for_picnic,
 }
@@ -19,6 +19,14 @@ test "the orange rolls while a key is held, and bounces once it's let go" {
   expect tab.is_visible("Rolling")
   tab.key_up(key)
   expect tab.is_visible("Bouncing")
+}
+
+test "the mouse still holds once it's dragged onto Pause, and letting go there presses nothing" {
+  tab = start_run(:goat_track, held_by: :mouse)
+  tab.point_at("Pause", 24.0, 24.0)
+  expect tab.is_visible("Rolling")
+  let_go(tab, :mouse)
+  expect tab.is_visible("Bouncing") and screen_of(tab) == :run
 }
 
 test "a finger holds the orange, even over the gauge" {
@@ -125,8 +133,7 @@ test "Space that goes down at the finish holds the orange after B, and then pres
   tab.focus("Roll again")
   tab.key_repeat("space")
   tab.key_up("space")
-  expect tab.is_visible("74% fresh, in 67 mm of coat")
-  expect tab.is_visible("The Millstream, in 65.2 seconds")
+  expect_held_figures(tab)
   expect_practice_finish(tab)
 }
 

@@ -1,7 +1,7 @@
 // The shortcuts. The keys that hold the orange are in hold.tests.
-import test_tabs
-import ./helpers/player { open_game }
-import ./helpers/readings { is_muted }
+import test_tabs { css }
+import ./helpers/player { open_game, play_trail }
+import ./helpers/readings { is_muted, ribbons_marked_new, standing }
 import ./helpers/screens { Screen, go_to, screen_of }
 
 with test_tabs
@@ -35,4 +35,25 @@ test "a shortcut does its one job on every screen, however long it's held, and n
     tab.key_up(key)
     if screen is :run | :pause { expect tab.is_visible("In 50 m") == (key is "r" | "b") }
   }
+}
+
+test "the finish stays up through P, Escape, U, M and leaving the tab, and R drops a new orange" {
+  set_time_limit(5m)
+  tab = open_game()
+  play_trail(tab, :millstream, held_by: :space)
+  for step in ["p", "escape", "u", "leave", "m"] {
+    if step == "leave" {
+      tab.hide()
+      tab.show()
+    } else {
+      tab.press(step)
+    }
+
+    expect screen_of(tab) == :finish and ribbons_marked_new(tab) == ["Still chilled"]
+    expect is_muted(tab) == (step == "m")
+  }
+
+  tab.press("r")
+  expect standing(tab) == "The Icefall, 100%, 1" and not tab.is_visible("Get ready…")
+  expect tab.attribute(css("[aria-label=Mute]"), "aria-pressed") == "true"
 }

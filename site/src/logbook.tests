@@ -1,7 +1,8 @@
 // What's saved at the finish, and what the title shows of it.
 import test_tabs { css, wait }
-import ./helpers/player { open_game, play_trail, start_run, wait_for_picnic }
-import ./helpers/readings { records, ribbons_marked_new, ribbons_won }
+import ./helpers/expected { expect_held_figures }
+import ./helpers/player { coast_past_the_line, open_game, play_trail, start_run, wait_for_picnic }
+import ./helpers/readings { records, ribbons_marked_new, ribbons_won, standing }
 
 with test_tabs
 
@@ -90,4 +91,31 @@ test "a saved run that has one ribbon four times counts as damaged" {
   tab.store(:local, "logbook", `{"bests":{"millstream":{"freshness":7,"ribbons":` + ribbons + "}}}")
   tab.reload()
   expect tab.count(css(".best")) == 0 and tab.is_visible("Drop the orange")
+}
+
+test "a run is saved on the line, even if R drops a new orange before it has stopped" {
+  set_time_limit(5m)
+  tab = coast_past_the_line()
+  tab.press("r")
+  expect standing(tab) == "The Icefall, 100%, 1" and not tab.is_visible("Undo")
+  wait_for_picnic(tab, within: 70s)
+  expect_held_figures(tab)
+  expect ribbons_won(tab) == ["Still chilled"] and ribbons_marked_new(tab).is_empty()
+  expect not tab.is_visible("Your best on this trail")
+  tab.click("Choose a trail")
+  expect records(tab) == ["", "74%, Still chilled", ""]
+}
+
+test "with the storage full, the page says so, and the run is kept only until a reload" {
+  set_time_limit(5m)
+  tab = open_game()
+  tab.set_storage_full(true)
+  play_trail(tab, :millstream, held_by: :space)
+  expect_held_figures(tab)
+  expect ribbons_marked_new(tab) == ["Still chilled"]
+  expect tab.is_visible("Your changes couldn't be saved on this device.")
+  tab.click("Choose a trail")
+  expect records(tab) == ["", "74%, Still chilled", ""]
+  tab.reload()
+  expect records(tab) == ["", "", ""] and tab.stored(:local, "logbook") is none
 }

@@ -3,7 +3,9 @@ import test_tabs { BrowserTab, becomes_true, css, wait }
 import ./helpers/expected {
   expect_blows_to_add_up, expect_practice_finish, held_through_the_rapids,
 }
-import ./helpers/player { follow_hints, open_game, play_trail, start_run, wait_for_picnic }
+import ./helpers/player {
+  coast_past_the_line, follow_hints, open_game, play_trail, start_run, wait_for_picnic,
+}
 import ./helpers/readings {
   all_blows, blows_at, is_above_buttons, is_inside, records, ribbons_marked_new, ribbons_won,
   standing,
@@ -118,11 +120,9 @@ test "B and both buttons go back one mark, where the orange waits and the hold l
 
 test "what was saved on the line stays, if B comes as the orange coasts or at the finish" {
   set_time_limit(5m)
-  tab = start_run(:millstream, held_by: :space)
-  wait(64s)
-  expect becomes_true(5s, () => tab.stored(:local, "logbook") is not none)
+  tab = coast_past_the_line()
   saved = tab.stored(:local, "logbook")
-  if each(true, false) { wait_for_picnic(tab) } else { expect not tab.is_visible("Roll again") }
+  if each(true, false) { wait_for_picnic(tab) }
   tab.press("b")
   expect standing(tab) == "The picnic, 74%, 7, Practice"
   wait_for_picnic(tab)

@@ -1,11 +1,11 @@
 // Taps on buttons, with one finger or two.
 import test_tabs { BoundingBox, BrowserTab, css, wait }
-import ./helpers/expected { expect_held_finish, expect_to_wait_at }
+import ./helpers/expected { expect_held_figures, expect_held_finish, expect_to_wait_at }
 import ./helpers/player {
   holding_finger, let_go, open_phone, start_run, take_hold, tap, tapping_finger, touch,
   wait_for_picnic,
 }
-import ./helpers/readings { is_muted, position, standing }
+import ./helpers/readings { is_muted, position, records, standing }
 import ./helpers/screens { Screen, go_to }
 
 with test_tabs
@@ -47,8 +47,7 @@ test "a second finger presses the buttons of a run, a pause and the finish, and 
   tap(tab, "Pause")
   tap(tab, css("dialog button", text: "Undo"))
   wait_for_picnic(tab, within: 70s)
-  expect tab.is_visible("74% fresh, in 67 mm of coat")
-  expect tab.is_visible("The Millstream, in 65.2 seconds")
+  expect_held_figures(tab)
   expect tab.texts(css(".ribbons li:has(.new) strong")) == ["Still chilled"]
   expect tab.stored(:local, "logbook")?.contains("chilled") == true
 
@@ -58,6 +57,30 @@ test "a second finger presses the buttons of a run, a pause and the finish, and 
   expect tab.count(css(".blows tbody tr")) == 6
   tap(tab, "Roll again")
   expect standing(tab) == "The Icefall, 100%, 1" and tab.is_visible("Rolling")
+}
+
+test "a second finger tries parts of the trail again from the finish, while the first holds on" {
+  set_time_limit(5m)
+  tab = start_run(:millstream, held_by: :finger)
+  for (button, expected) in [
+    ("Try again: The Rapids", "The Rapids, 100%, 3, Practice"),
+    ("Try the home stretch", "The picnic, 74%, 7, Practice"),
+  ] {
+    wait_for_picnic(tab, within: 70s)
+    expect_held_figures(tab)
+    expect tab.is_visible("Practice: nothing is saved.") == (button == "Try the home stretch")
+    wait(1s)
+    tab.scroll_by(css(".backdrop"), 0.0, 2000.0)
+    tap(tab, button)
+    expect standing(tab) == expected and tab.is_visible("Rolling") and not tab.is_visible("Undo")
+  }
+
+  wait_for_picnic(tab)
+  tap(tab, "Choose a trail")
+  expect tab.is_checked("The Millstream") and records(tab) == ["", "74%, Still chilled", ""]
+  title = tab.screen()
+  let_go(tab, :finger)
+  expect tab.screen() == title
 }
 
 test "sliding off Pause or onto it presses nothing, and a lone finger presses just once" {

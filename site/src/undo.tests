@@ -1,8 +1,12 @@
 // Undoing a slip of "Go back".
 import test_tabs { BrowserTab, becomes_true, css, wait }
 import ./helpers/expected { expect_held_finish, expect_practice_finish, expect_to_wait_at }
-import ./helpers/player { open_phone, start_run, wait_for_picnic }
-import ./helpers/readings { all_blows, is_inside, position, records, ribbons_marked_new, standing }
+import ./helpers/player {
+  coast_past_the_line, drop_orange, open_game, open_phone, start_run, wait_for_picnic,
+}
+import ./helpers/readings {
+  all_blows, is_inside, position, records, ribbons_marked_new, stage_color, standing,
+}
 
 with test_tabs
 
@@ -128,10 +132,7 @@ test "there's no offer after R, or after trying a hazard again from the finish" 
 
 test "B brings no offer as the orange coasts past the line, but the next slip does" {
   set_time_limit(5m)
-  tab = start_run(:millstream, held_by: :space)
-  wait(64s)
-  expect becomes_true(5s, () => tab.stored(:local, "logbook") is not none)
-  expect not tab.is_visible("Roll again")
+  tab = coast_past_the_line()
   tab.press("b")
   expect_no_offer(tab)
   tab.press("b")
@@ -268,4 +269,49 @@ test "the rocks that were smashed before a slip are smashed again once it's undo
 
   // At this size, the orange is 324 pixels across the window.
   expect rock_in_view(tab, 0, 300) == 0 and rock_in_view(tab, 350, 650) > 0
+}
+
+const peel = (0xff, 0x8c, 0x1a)
+const snow = (0xf6, 0xfb, 0xff)
+const grass = (0x79, 0xb6, 0x50)
+
+// The colors across the orange and down into the ground, at 1280 by 800. Any but these three are
+// none, since the clouds, the sea and the tufts move even while the orange waits.
+fn around_the_orange(tab: BrowserTab, top: Int) -> List<(Int, Int, Int)?> {
+  var colors = List<(Int, Int, Int)?>()
+  for x in [326.0, 346.0, 366.0] {
+    for y in top..top + 150 by 3 {
+      color = stage_color(tab, x, F64(y))
+      colors.push(if [peel, snow, grass].has(color) { color } else { none })
+    }
+  }
+
+  colors
+}
+
+test "an undo draws the orange and the ground where they were, and so does choosing a trail" {
+  set_time_limit(5m)
+  tab = open_game()
+  wait(100ms)
+  on_the_balloon = around_the_orange(tab, 250)
+  drop_orange(tab, :millstream, held_by: :space)
+  wait(28s)
+  for _ in 0..2 { tab.press("p") }
+  wait(100ms)
+  (before, on_the_slope) = (position(tab), around_the_orange(tab, 380))
+  expect on_the_balloon.has(peel) and on_the_slope.has(peel) and on_the_slope.has(grass)
+  expect tab.texts(css(".forecast > *"))[..2] == ["In 46 m", "The Hedge"]
+  expect tab.name_of(css(".section")) == "Protection on each side: 19, 17, 8, 20, 15, 6, 19, 15"
+
+  tab.press("b")
+  wait(2500ms)
+  expect around_the_orange(tab, 380) != on_the_slope
+  tab.press("u")
+  expect_to_wait_at(tab, before)
+  expect around_the_orange(tab, 380) == on_the_slope
+
+  tab.click("Pause")
+  tab.click("Choose a trail")
+  wait(100ms)
+  expect around_the_orange(tab, 250) == on_the_balloon
 }

@@ -20,11 +20,16 @@ pub const held_through_the_rapids: List<Text> = [
   "6 | 6 mm snow | 11 | 19 | 8",
 ]
 
+// The finish of an orange that was held all the way down the Millstream.
+pub fn expect_held_figures(tab: BrowserTab) {
+  expect tab.is_visible("74% fresh, in 67 mm of coat")
+  expect tab.is_visible("The Millstream, in 65.2 seconds")
+}
+
 // Holds on to the finish that the Millstream has with no slip, and finds it saved.
 pub fn expect_held_finish(tab: BrowserTab) {
   wait_for_picnic(tab, within: 70s)
-  expect tab.is_visible("74% fresh, in 67 mm of coat")
-  expect tab.is_visible("The Millstream, in 65.2 seconds")
+  expect_held_figures(tab)
   expect blows_at(tab, "The Rapids") == held_through_the_rapids
   expect ribbons_won(tab) == ["Still chilled"] and ribbons_marked_new(tab) == ["Still chilled"]
   tab.click("Choose a trail")

@@ -86,6 +86,15 @@ pub fn play_trail(tab: BrowserTab, trail: Trail, held_by: Holder? = none) {
   if held_by is some(holder) { let_go(tab, holder) }
 }
 
+// Holds Space down the Millstream, with nothing saved, until the orange is coasting past the line.
+pub fn coast_past_the_line() -> BrowserTab {
+  tab = start_run(:millstream, held_by: :space)
+  wait(64s)
+  expect becomes_true(5s, () => tab.stored(:local, "logbook") is not none)
+  expect not tab.is_visible("Roll again")
+  tab
+}
+
 // Plays on to the finish as the hints say. It looks at them, and calls `watch`, at each `interval`.
 pub fn follow_hints(tab: BrowserTab, interval: Duration, watch: fn()) {
   var is_down = false

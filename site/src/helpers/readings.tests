@@ -72,3 +72,8 @@ pub fn is_inside(box: BoundingBox, width: Int, height: Int) -> Bool {
 pub fn is_above_buttons(tab: BrowserTab, box: BoundingBox, width: Int) -> Bool {
   is_inside(box, width, tab.bounding_box(css("footer")).y.ceil().to_int_clamped())
 }
+
+pub fn stage_color(tab: BrowserTab, x: F64, y: F64) -> (Int, Int, Int) {
+  color = tab.color_at(css("#stage"), x, y)
+  (color.r, color.g, color.b)
+}
