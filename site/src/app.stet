@@ -2,8 +2,9 @@
 import icons { Icon }
 import ./finish { Finish }
 import ./game
+import ./hold
 import ./hud { Hud }
-import ./keys { key_down, key_up }
+import ./keys { key_down }
 import ./pause { Pause }
 import ./sound
 import ./stage { Stage }
@@ -17,7 +18,7 @@ claim never uses Storage.set except [game.enter_in_logbook, sound.toggle]
 task pause_when_away {
   loop {
     await Window.wait_for(["blur", "visibilitychange"])
-    game.release_all()
+    hold.release_all()
     game.pause()
   }
 }
@@ -28,7 +29,7 @@ view Page() {
     tabindex="-1"
     on.mount={hear_taps()}
     on.keydown={key_down(event)}
-    on.keyup={key_up(event)}
+    on.keyup={hold.key_up(event)}
   >
     <Stage/>
     match game.phase {

@@ -2,6 +2,7 @@
 import storage
 import ./art/effects { Effects }
 import ./art/paint { mix }
+import ./hold
 import ./rules/body { Body, step_seconds }
 import ./rules/descent { Descent }
 import ./rules/logbook { Gains, Logbook, Result }
@@ -13,9 +14,6 @@ import ./sound
 const summit_eye_level = -130.0
 
 pub type Phase = choosing | rolling | paused | arrived
-
-// Whatever is holding the button down. Several things can be at once.
-pub type Grip = key(Text) | pointer(Int)
 
 pub var phase = Phase.choosing
 pub var trail = Trail.goat_track
@@ -29,12 +27,6 @@ pub var effects = Effects()
 live saved = storage.slot("logbook", Logbook {})
 pub live logbook = @saved.value
 pub var gains = Gains {}
-
-var grips = Set<Grip>()
-pub live is_held = not @grips.is_empty()
-
-// The grips that began in a menu, with no run since. The menu may act on these too.
-var menu_grips = Set<Grip>()
 
 // Frames don't line up with steps, so the orange is drawn partway from its last place to its new
 // one.
@@ -69,7 +61,7 @@ pub fn start() {
 
 fn roll() {
   @phase = :rolling
-  @menu_grips = Set<Grip>()
+  hold.give_all_to_run()
 }
 
 pub fn pause() {
@@ -127,23 +119,6 @@ pub action get_ready() {
   await sleep(1s)
 }
 
-pub fn belongs_to_menu(grip: Grip) -> Bool { @menu_grips.has(grip) }
-
-pub fn press(grip: Grip) {
-  @grips.add(grip)
-  if @phase != :rolling { @menu_grips.add(grip) }
-}
-
-pub fn release(grip: Grip) {
-  @grips.swap_remove(grip)
-  @menu_grips.swap_remove(grip)
-}
-
-pub fn release_all() {
-  @grips = Set<Grip>()
-  @menu_grips = Set<Grip>()
-}
-
 pub fn advance(seconds: F64) {
   if @phase is :choosing | :paused or get_ready.running { return }
 
@@ -161,7 +136,7 @@ pub fn advance(seconds: F64) {
 fn step() {
   had_arrived = @run.has_arrived(@route)
   @previous_body = @run.body
-  for event in @undoable.step(@route, @is_held) {
+  for event in @undoable.step(@route, hold.is_held) {
     @effects.show(event, @run)
     sound.play_event(event, @run.orange.sides[event.side].depth())
   }

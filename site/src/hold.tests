@@ -187,8 +187,8 @@ test "in a run, the orange is held just when a key or a press is down, and the w
     if screen_of(tab) != :run { continue }
 
     for _, edit press in presses { press.has_met_a_run = true }
-    is_held = presses.any((_, press) => not press.has_left_window)
-    expect tab.texts(css(".control strong")) == [if is_held { "Rolling" } else { "Bouncing" }]
+    is_down = presses.any((_, press) => not press.has_left_window)
+    expect tab.texts(css(".control strong")) == [if is_down { "Rolling" } else { "Bouncing" }]
   }
 }
 

@@ -1,6 +1,7 @@
 // What lies over the slope during a run: the map, the guide's hint, and the gauge of the coat.
 import ./art/colors { ground_color }
 import ./game
+import ./hold
 import ./parts { HazardIcon, Section, Swatch, TooBruised }
 import ./practice { Practice }
 import ./rules/forecast { Forecast, forecast }
@@ -37,12 +38,12 @@ pub view Hud(children: view()) {
         <Section orange={@orange} blow={@blow} label={gauge_label()}/>
         if @coming is some(coming) { <NextHazard coming={coming}/> } else { <HomeStretch/> }
       </section>
-      <p class="control paper" class.held={game.is_held}>
+      <p class="control paper" class.held={hold.is_held}>
         <strong>
-          if game.is_held { "Rolling" } else { "Bouncing" }
+          if hold.is_held { "Rolling" } else { "Bouncing" }
         </strong>
         <small>
-          if game.is_held { "Let go to bounce" } else { "Hold Space, or press anywhere, to roll" }
+          if hold.is_held { "Let go to bounce" } else { "Hold Space, or press anywhere, to roll" }
         </small>
       </p>
     </footer>

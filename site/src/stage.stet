@@ -6,6 +6,7 @@ import ./art/landmarks { picnic_width }
 import ./art/paint { Pen }
 import ./art/scene { Scene, draw_scene }
 import ./game
+import ./hold
 
 // The windows in which finish.css puts its panel beside the picnic.
 const large_window = "(min-width: 1280px) and (min-height: 800px)"
@@ -19,11 +20,11 @@ pub view Stage() {
     role="img"
     aria-label="The mountainside"
     on.mount={await animate(element)}
-    on.pointerdown={if event.button == 0 { game.press(:pointer(event.id)) }}
+    on.pointerdown={if event.button == 0 { hold.pointer_down(event.id) }}
     // With a handler for moves, the canvas hears of a release that happens outside it.
     on.pointermove={}
-    on.pointerup={game.release(:pointer(event.id))}
-    on.pointercancel={game.release(:pointer(event.id))}
+    on.pointerup={hold.pointer_up(event.id)}
+    on.pointercancel={hold.pointer_up(event.id)}
     // Otherwise a short hold is a click, on whatever has come up under the finger since.
     on.touchend.prevent={}
     on.contextmenu={event.prevent_default()}
@@ -86,5 +87,5 @@ fn mood() -> Mood {
   if game.phase != :rolling { return :calm }
   if game.effects.pain > 0.0 { return :hurt }
   if game.run.falling_from is not none { return :alarmed }
-  if game.is_held { :intent } else { :gleeful }
+  if hold.is_held { :intent } else { :gleeful }
 }
