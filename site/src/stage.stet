@@ -55,12 +55,12 @@ fn fit_to_window(canvas: HTMLCanvasElement) {
 }
 
 fn draw(pen: Pen, width: F64, height: F64, seconds: F64) {
-  body = game.shown_body()
-  camera = Camera.on(body.x, game.eye_level + shake(seconds), width, height)
+  body = game.frame.shown_body(game.run)
+  camera = Camera.on(body.x, game.frame.eye_level + shake(seconds), width, height)
   draw_scene(pen, with_picnic_in_view(camera, body.x), Scene {
     route: game.route,
     run: game.run,
-    effects: game.effects,
+    effects: game.frame.effects,
     body,
     mood: mood(),
     seconds,
@@ -80,12 +80,12 @@ fn shake(seconds: F64) -> F64 {
     return 0.0
   }
 
-  9.0 * game.effects.jolt * (seconds * 70.0).sin()
+  9.0 * game.frame.effects.jolt * (seconds * 70.0).sin()
 }
 
 fn mood() -> Mood {
   if game.phase != :rolling { return :calm }
-  if game.effects.pain > 0.0 { return :hurt }
+  if game.frame.effects.pain > 0.0 { return :hurt }
   if game.run.falling_from is not none { return :alarmed }
   if hold.is_held { :intent } else { :gleeful }
 }
