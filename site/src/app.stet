@@ -6,13 +6,14 @@ import ./hold
 import ./hud { Hud }
 import ./keys { key_down }
 import ./pause { Pause }
+import ./saving
 import ./sound
 import ./stage { Stage }
 import ./taps { hear_taps }
 import ./title { Title }
 
 // Nothing is saved but a run that has crossed the line and isn't practice, and the mute setting.
-claim never uses Storage.set except [game.enter_in_logbook, sound.toggle]
+claim never uses Storage.set except [saving.enter_in_logbook, sound.toggle]
 
 // A key that's let go in another window is never reported, and nobody there is watching the slope.
 task pause_when_away {

@@ -9,6 +9,7 @@ import ./rules/cutaway { layers_of }
 import ./rules/material { Material }
 import ./rules/orange { Orange }
 import ./rules/verdict { Encounter, Ribbon, encounters, headline, is_too_bruised }
+import ./saving
 
 pub view Finish() {
   orange = game.run.orange
@@ -29,7 +30,7 @@ pub view Finish() {
               ribbon={ribbon}
               is_earned={ribbon.is_won_by(orange)}
               is_practice={game.descent.is_practice}
-              is_new={game.gains.ribbons.has(ribbon)}
+              is_new={saving.gains.ribbons.has(ribbon)}
             />
           }
         </ul>
@@ -56,7 +57,7 @@ pub view Finish() {
         </button>
         <button on.click={game.choose(game.trail)}>"Choose a trail"</button>
         if game.descent.is_practice { <p class="unsaved">"Practice: nothing is saved."</p> }
-        if game.gains.is_best { <p class="new-best">"Your best on this trail"</p> }
+        if saving.gains.is_best { <p class="new-best">"Your best on this trail"</p> }
       </footer>
     </section>
   </div>

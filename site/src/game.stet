@@ -1,12 +1,11 @@
 // The game in progress, and the clock that drives it.
-import storage
 import ./frame { Frame }
 import ./hold
-import ./rules/descent { Descent }
-import ./rules/logbook { Gains, Logbook, Result }
 import ./rules/slip { Undoable }
 import ./rules/stretch { Hazard }
 import ./rules/trails { Trail }
+import ./rules/verdict { ribbons_won_by }
+import ./saving
 import ./sound
 
 pub type Phase = choosing | rolling | paused | arrived
@@ -23,10 +22,6 @@ pub var frame = Frame.at_summit(@run)
 
 // An undo brings this back, as `undoable` does the descent.
 var frame_before_slip: Frame? = none
-
-live saved = storage.slot("logbook", Logbook {})
-pub live logbook = @saved.value
-pub var gains = Gains {}
 
 // Goes back to the summit, with a new orange.
 pub fn choose(chosen: Trail) {
@@ -109,18 +104,6 @@ fn step() {
 }
 
 fn cross_the_line() {
-  if @descent.is_practice {
-    @gains = Gains {}
-    sound.play_fanfare(0)
-  } else {
-    enter_in_logbook(@descent)
-  }
-}
-
-fn enter_in_logbook(counted: Descent) {
-  proved require not counted.is_practice
-
-  (finished, outcome) = (@trail, Result.of(counted.run.orange))
-  @gains = @saved.change(book => book.enter(finished, outcome))
-  sound.play_fanfare(outcome.ribbons.size)
+  saving.note_finish(@trail, @descent)
+  sound.play_fanfare(if @descent.is_practice { 0 } else { ribbons_won_by(@run.orange).size })
 }

@@ -6,6 +6,7 @@ import ./guide { Guide }
 import ./parts { RibbonIcon }
 import ./rules/trails { Trail }
 import ./rules/verdict { Ribbon }
+import ./saving
 
 pub view Title() {
   var shows_guide = false
@@ -32,7 +33,7 @@ pub view Title() {
 }
 
 view TrailChoice(trail: Trail) {
-  best = game.logbook.best_on(trail)
+  best = saving.logbook.best_on(trail)
 
   <label class="trail">
     <input
