@@ -89,7 +89,9 @@ pub fn advance(seconds: F64) {
   @frame.add_time(seconds)
   while @frame.spend_step(@run) { step() }
   @frame.follow(@run, @route, seconds)
-  if @phase == :rolling and @run.has_arrived(@route) and @run.body.speed < 8.0 { @phase = :arrived }
+  if @phase == :rolling and @run.has_arrived(@route) and @run.body.has_stopped() {
+    @phase = :arrived
+  }
 }
 
 fn step() {

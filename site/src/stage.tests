@@ -109,7 +109,7 @@ test "however a trail is played, the camera has made room by the time that the o
 ) {
   route = each(Trail.all).route()
   var run = play(route, spells, (_, _, _) => {})
-  while run.body.speed >= 8.0 { _ = run.step(route, false) }
+  while not run.body.has_stopped() { _ = run.step(route, false) }
 
   // The nearer picnicker's feet are 189 units past the line.
   expect least_coast <= run.body.x - route.length < 189.0

@@ -15,6 +15,9 @@ const gravity = 2400.0
 const hop_seconds = 0.46
 const drop_height = 210.0
 
+// A coasting orange only ever gets slower, so under this speed it counts as having stopped.
+const stopping_speed = 8.0
+
 // Five sides to a hop brings all eight down in turn, as a star is drawn.
 const hop_spin = 5.0 * side_angle / hop_seconds
 
@@ -30,6 +33,8 @@ pub data Body {
 }
 
 pub fn Body.above_summit(route: Route) -> Body { Body { y: route.level_at(0.0) - drop_height } }
+
+pub fn Body.has_stopped(self) -> Bool { @speed < stopping_speed }
 
 // Which way a side faces.
 pub fn Body.direction_of(self, index: Int) -> F64 { @angle + F64(index) * side_angle - pi / 2.0 }
