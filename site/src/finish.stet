@@ -75,43 +75,6 @@ view Award(ribbon: Ribbon, is_earned: Bool, is_practice: Bool, is_new: Bool) {
   </li>
 }
 
-data Row { index: Int }
-Row is fields.Fields
-
-view SideTable(orange: Orange) {
-  live rows = List.filled_by(orange.sides.size, index => Row { index })
-
-  live columns = [
-    data_table.column("side", "Side", sortable: false, has_data: false),
-    data_table.column("layers", "Layers, from the peel out", sortable: false, has_data: false),
-    data_table.column("bruise", "Bruise", sortable: false, numeric: true, has_data: false),
-  ]
-  live table = data_table.table(@rows, row => "{row.index}", @columns)
-
-  <data_table.Table table={@table} label="Layers and bruises on each side" cards={false}>
-    view cell(row, field) {
-      side = orange.sides[row.index]
-      match field {
-        "side" => <strong>"{row.index + 1}"</strong>
-        "layers" => <Layers stack={side.stack}/>
-        else => <Bruise points={side.bruise} unhurt="none"/>
-      }
-    }
-  </data_table.Table>
-}
-
-view Layers(stack: [Material]) {
-  if stack.is_empty() {
-    <span class="muted">"bare peel"</span>
-  } else {
-    <ol class="layers">
-      for index, layer in layers_of(stack) key index {
-        <li><Swatch material={layer.material}/>{layer.describe()}</li>
-      }
-    </ol>
-  }
-}
-
 view Recap(encounter: Encounter) {
   var is_open = false
 
@@ -158,30 +121,68 @@ view Recap(encounter: Encounter) {
   </li>
 }
 
+// One row of a table: a side, its layers, any figures that go between, and its bruise.
+data Row { index: Int, side: Int, stack: List<Material>, figures: List<Int> = [], bruise: Int }
+Row is fields.Fields
+
+view SideTable(orange: Orange) {
+  live rows = List.filled_by(orange.sides.size, index => {
+    side = orange.sides[index]
+    Row { index, side: index, stack: side.stack, bruise: side.bruise }
+  })
+
+  <LayerTable label="Layers and bruises on each side" rows={@rows} unhurt="none"/>
+}
+
 view BlowTable(encounter: Encounter) {
-  live rows = List.filled_by(encounter.blows.size, index => Row { index })
+  live rows = List.filled_by(encounter.blows.size, index => {
+    blow = encounter.blows[index]
+    figures: List<Int> = [blow.impact.protection, blow.hazard.force]
+    Row { index, side: blow.side, stack: blow.stack, figures, bruise: blow.impact.bruise }
+  })
 
-  live columns = [
-    data_table.column("side", "Side", sortable: false, has_data: false),
-    data_table.column("layers", "Layers, from the peel out", sortable: false, has_data: false),
-    data_table.column("protection", "Protection", sortable: false, numeric: true, has_data: false),
-    data_table.column("force", "Force", sortable: false, numeric: true, has_data: false),
-    data_table.column("bruise", "Bruise", sortable: false, numeric: true, has_data: false),
-  ]
-  live table = data_table.table(@rows, row => "{row.index}", @columns)
+  <LayerTable
+    label="Blows at {encounter.hazard.name}"
+    rows={@rows}
+    figure_headings={["Protection", "Force"]}
+    unhurt="stopped"
+  />
+}
 
-  <data_table.Table table={@table} label="Blows at {encounter.hazard.name}" cards={false}>
+fn column(field: Str, heading: Str, numeric: Bool = false) -> data_table.Column {
+  data_table.column(field, heading, sortable: false, numeric: numeric, has_data: false)
+}
+
+// `unhurt` is the word for a bruise of 0.
+view LayerTable(label: Str, rows: List<Row>, figure_headings: List<Text> = [], unhurt: Str) {
+  live columns = [column("side", "Side"), column("layers", "Layers, from the peel out")][..]
+    + figure_headings.map(heading => column(heading, heading, numeric: true))
+    + [column("bruise", "Bruise", numeric: true)]
+
+  live table = data_table.table(rows, row => "{row.index}", @columns)
+
+  <data_table.Table table={@table} label={label} cards={false}>
     view cell(row, field) {
-      blow = encounter.blows[row.index]
       match field {
-        "side" => <strong>"{blow.side + 1}"</strong>
-        "layers" => <Layers stack={blow.stack}/>
-        "protection" => "{blow.impact.protection}"
-        "force" => "{blow.hazard.force}"
-        else => <Bruise points={blow.impact.bruise} unhurt="stopped"/>
+        "side" => <strong>"{row.side + 1}"</strong>
+        "layers" => <Layers stack={row.stack}/>
+        "bruise" => <Bruise points={row.bruise} unhurt={unhurt}/>
+        else => "{row.figures[figure_headings.find(field) else panic("there's no such column")]}"
       }
     }
   </data_table.Table>
+}
+
+view Layers(stack: [Material]) {
+  if stack.is_empty() {
+    <span class="muted">"bare peel"</span>
+  } else {
+    <ol class="layers">
+      for index, layer in layers_of(stack) key index {
+        <li><Swatch material={layer.material}/>{layer.describe()}</li>
+      }
+    </ol>
+  }
 }
 
 view Bruise(points: Int, unhurt: Str) {
