@@ -95,29 +95,29 @@ footer { display: flex; flex-wrap: wrap; align-items: center; gap: 0.6rem }
 .new-best, .unsaved { margin-left: auto; font-weight: 700 }
 .new-best { color: var(--good) }
 
-@media (max-width: 640px) {
-  .ribbons { flex-grow: 1 }
-  .cutaway { grid-template-columns: minmax(0, 1fr) }
-  .cutaway :global(canvas) { max-width: 16rem }
-}
+/* Whatever the layout, the buttons are pinned in view wherever the panel is likely to scroll: up to
+   640 wide, up to 700 high, or in a large window whose font is above 16. What's scrolled to then
+   stops short of them.
 
-/* Where the blows have little room, their five columns close up, and never scroll sideways. */
-@media (max-width: 640px), (max-height: 600px) and (orientation: landscape) {
-  .blows :global(:is(th, td)) { padding-inline: 0.25rem; font-size: 0.75rem; white-space: normal }
-  .blows .layers li { white-space: normal }
-}
-
-/* Where the panel has to scroll, its buttons stay in reach, and don't hide what's scrolled to. The
-   last condition is a large window whose font is above 16 pixels. */
+   No media query asks for the font, but in one, 1em is the browser's default font and 100vw is the
+   width itself. So the last condition comes to 1em > 16.5px, which is true from a font of 17. */
 @media (max-width: 640px), (max-height: 700px),
   (min-width: 1280px) and (min-height: 800px) and (width < calc(100vw + 1em - 16.5px)) {
   .backdrop { scroll-padding-bottom: 6rem }
   footer { position: sticky; bottom: -0.75rem; margin-block: -0.6rem; padding-block: 0.6rem; background: var(--paper) }
 }
 
-/* In a short window, the picture has a column to itself, and stays put while the rest scrolls. */
-@media (max-height: 600px) and (orientation: landscape) {
+/* A window gets at most one of these three layouts, and any other has just the rules above.
+
+     a phone on its side   wider than it's high, and up to 600 high
+     an upright phone      any other window up to 640 wide
+     a large window        1280 by 800 or more */
+
+/* A phone on its side. The picture has a column to itself, and stays put while the rest scrolls. */
+@media (orientation: landscape) and (max-height: 600px) {
   .finish { grid-template-columns: auto minmax(0, 1fr); gap: 0.6rem 1rem; padding: 0.9rem }
+  header { gap: 0.6rem }
+  .ribbons { flex-grow: 1 }
   .cutaway { display: contents }
 
   .cutaway :global(canvas) {
@@ -126,18 +126,35 @@ footer { display: flex; flex-wrap: wrap; align-items: center; gap: 0.6rem }
     grid-area: 1 / 1 / span 3;
     align-self: start;
     width: min(100dvh - 6rem, 34vw);
+
+    /* This only tells with a small font. */
+    @media (max-width: 640px) { max-width: 16rem }
   }
 
-  header { gap: 0.6rem }
-  .ribbons { flex-grow: 1 }
+  /* The blows' five columns close up, and so never scroll sideways. */
+  .blows :global(:is(th, td)) { padding-inline: 0.25rem; font-size: 0.75rem; white-space: normal }
+  .blows .layers li { white-space: normal }
+
   footer { grid-column: 1 / -1; margin-top: 0 }
 }
 
-/* A large window keeps its left 40% for the picnic, where stage.stet points the camera, unless a
-   larger font needs some of that. The panel is set closer there, so that it still fits when every
-   side's layers take two lines. */
+/* An upright phone. The picture goes above its table, and the blows close up here too. */
+@media (max-width: 640px) and (orientation: portrait), (max-width: 640px) and (height > 600px) {
+  .ribbons { flex-grow: 1 }
+  .cutaway { grid-template-columns: minmax(0, 1fr) }
+  .cutaway :global(canvas) { max-width: 16rem }
+  .blows :global(:is(th, td)) { padding-inline: 0.25rem; font-size: 0.75rem; white-space: normal }
+  .blows .layers li { white-space: normal }
+}
+
+/* A large window. The panel is set closer, so that it still fits when every side's layers take two
+   lines. */
 @media (min-width: 1280px) and (min-height: 800px) {
-  .backdrop { padding-left: min(40% + 0.75rem, 100% - 47.25rem) }
+  /* The left 40% is kept for the picnic, where stage.stet points the camera, unless the panel would
+     have under 48rem. At a font of 16, that's the 768 pixels that are left of a window of 1280. So
+     only a larger font takes any of the picnic's share. */
+  .backdrop { padding-left: calc(min(40%, 100% - 48rem) + 0.75rem) }
+
   .finish { gap: 0.7rem; padding: 1.2rem }
   header { flex-wrap: nowrap }
   h1 { font-size: 1.6rem }
