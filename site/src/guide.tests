@@ -5,6 +5,20 @@ import ./helpers/readings { is_inside }
 
 with test_tabs
 
+test "the guide gives the rules' figures" {
+  tab = open_game()
+  tab.click("How to play")
+  for words in [
+    "the orange's eight sides is on the ground gathers what lies there, up to 10 mm. Let go",
+    "The peel gives 5, and",
+    "the latest that's at least 2 seconds behind",
+    "until the orange has gone 3 seconds from the mark",
+    "Easy peeler: 16 mm of coat or less, in all",
+  ] {
+    expect tab.has_text(css("dialog"), words)
+  }
+}
+
 test "the guide gives each coat's protection against each hazard" {
   tab = open_game()
   tab.click("How to play")

@@ -4,8 +4,9 @@ import math { pi, tau }
 import ./orange { Orange, SideIndex, side_count }
 import ./route { Route }
 
-// The length of one step. It's fixed, so that a run goes the same way on every screen.
-pub const step_seconds = 1.0 / 120.0
+// A step's length is fixed, so that a run goes the same way on every screen.
+pub const steps_per_second = 120
+pub const step_seconds = 1.0 / F64(steps_per_second)
 
 pub const fruit_radius = 26.0
 pub const units_per_millimeter = 2.2

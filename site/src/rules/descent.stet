@@ -1,15 +1,17 @@
 // One orange's way down: its run, and the marks that it has left to go back to.
+import ./body { steps_per_second }
 import ./forecast { forecast }
 import ./route { Route }
 import ./run { Event, Run }
 import ./stretch { Hazard }
 import ./verdict { Encounter }
 
-// Going back passes over a mark that's less than two seconds behind.
-const least_steps_back = 240
+// Going back passes over a mark that's less than this far behind.
+pub const least_seconds_back = 2
+const least_steps_back = least_seconds_back * steps_per_second
 
 // A pass is shown for three seconds.
-const steps_to_show_pass = 360
+const steps_to_show_pass = 3 * steps_per_second
 
 // The whole run, at the instant that the gauge began to name `hazard`. With none, that's the
 // picnic.

@@ -1,10 +1,12 @@
 // Going back may have been a slip, so for a while it can be undone.
+import ./body { steps_per_second }
 import ./descent { Descent }
 import ./route { Route }
 import ./run { Event }
 
-// The offer lasts for three seconds.
-const steps_to_undo = 360
+// How long the offer lasts.
+pub const seconds_to_undo = 3
+const steps_to_undo = seconds_to_undo * steps_per_second
 
 // `before` is the whole descent as it was ahead of the slip, and `mark_step` is the run's clock at
 // the mark that was last gone back to.
