@@ -29,7 +29,7 @@ test "an orange that's never held is bare marmalade, and the next one starts fre
   expect tab.texts(css(".freshness")) == ["100% fresh"] and tab.is_visible("In 50 m")
 }
 
-test "doing what the guide says wins the ribbons, which are still there after a reload" {
+test "doing what the hints say wins the ribbons, which are still there after a reload" {
   set_time_limit(10m)
   tab = start_run(:goat_track)
   follow_hints(tab, 200ms, () => {})

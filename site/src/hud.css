@@ -48,7 +48,7 @@ header { display: flex; gap: 0.5rem; height: 3rem }
   translate: -50% -50%;
 }
 
-.guide { display: grid; justify-content: center }
+.hints { display: grid; justify-content: center }
 
 .hint {
   padding: 0.6rem 1.2rem;

@@ -1,4 +1,4 @@
-// What lies over the slope during a run: the map, the guide's hint, and the gauge of the coat.
+// What lies over the slope during a run: the map, the hints, and the gauge of the coat.
 import ./art/colors { ground_color }
 import ./game
 import ./hold
@@ -29,7 +29,7 @@ pub view Hud(children: view()) {
     </header>
     <div>
       <Practice/>
-      <div class="guide" role="status">
+      <div class="hints" role="status">
         if not @hint.is_empty() { <p class="hint paper" key={@hint}>{@hint}</p> }
       </div>
     </div>

@@ -77,7 +77,7 @@ test "the side that's seen on the ground is the one that gathers, and bruises tu
 
   // The orange bounces down to the mud, bare and bruised, and then rolls up a lopsided coat.
   wait(18s)
-  expect becomes_true(10s, () => tab.has_text(css(".guide"), "Hold to gather mud"))
+  expect becomes_true(10s, () => tab.has_text(css(".hints"), "Hold to gather mud"))
   tab.key_down("space")
   while mud_depths(tab).any(depth => depth < 3) { wait(100ms) }
   tab.set_frame_rate(60)

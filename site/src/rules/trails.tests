@@ -22,7 +22,7 @@ test "no trail can be won by holding all the way, or by never holding" {
   expect follow(route, [-1.0]).orange.freshness() == 0
 }
 
-test "the guide owns up to the melting where a held orange first loses snow to it" {
+test "a hint owns up to the melting where a held orange first loses snow to it" {
   route = Trail.goat_track.route()
   var run = Run(route), has_melted = false
   while not has_melted {
