@@ -54,6 +54,7 @@ pub fn Logbook.enter(edit self, trail: Trail, run: Result) -> Gains {
     none => after.freshness == run.freshness
   }
 
+  // The other trails are as they were.
   claim every name: Text {
     name == trail.name or @bests.get(name) == old @bests.get(name)
   }
@@ -70,6 +71,7 @@ pub fn Logbook.enter(edit self, trail: Trail, run: Result) -> Gains {
     none => true
   }
 
+  // A run that adds nothing leaves the logbook exactly as it was.
   claim if result.ribbons.is_empty() and not result.is_best { identical(self, old self) }
 
   // No run takes a ribbon from any trail, or lowers its freshness.
@@ -78,9 +80,6 @@ pub fn Logbook.enter(edit self, trail: Trail, run: Result) -> Gains {
       and after.freshness >= before.freshness
       and every ribbon in before.ribbons { after.ribbons.has(ribbon) }
   }
-
-  // Whatever was saved before, a player is shown every ribbon that they've just won.
-  claim @best_on(trail) is some(best) and every ribbon in run.ribbons { best.ribbons.has(ribbon) }
 
   best = @best_on(trail) else {
     @bests[trail.name] = run

@@ -1,4 +1,9 @@
 // One side of the orange: the stack of material on it, and its bruise.
+//
+// Each function that changes a side first claims to do exactly what the rulebook says. Its other
+// claims are marked. A "Rule" is one of SPEC.md or README.md in its own terms, which would catch a
+// mistake that the code and the rulebook shared. An "Answer" says what's returned. None is there
+// only to help a proof.
 import ./material { Blow, BlowKind, Material, shielding }
 import ./rulebook { Skin }
 
@@ -42,10 +47,13 @@ pub spec fn Side.keeps_order_of(self, before: Side) -> Bool {
 // Adds as much as there's room for, and returns how much that was.
 pub fn Side.gather(edit self, material: Material, millimeters: u8) -> Int {
   claim @skin() == (old self).skin().coated(material, millimeters)
-  claim result == min(Int(millimeters), capacity - old @stack.size)
-  claim @stack.size == old @stack.size + result and @bruise == old @bruise
+
+  // Rule: it gains only that material, on the outside, and what it had keeps its place.
   claim (old self).is_worn_from(self)
   claim every at in old @stack.size..@stack.size { @stack[at] == material }
+
+  // Answer.
+  claim result == @stack.size - old @stack.size
 
   added = min(Int(millimeters), capacity - @stack.size)
   @stack.grow_by(added, material)
@@ -67,9 +75,13 @@ fn outer_layer_start(stack: [Material]) -> Int {
 // layer underneath.
 pub fn Side.wear(edit self, millimeters: u8) -> Int {
   claim @skin() == (old self).skin().worn(millimeters)
-  claim @is_worn_from(old self) and @bruise == old @bruise
-  claim result == old @stack.size - @stack.size
+
+  // Rule: layers come off in reverse order, and each loss stops at the layer underneath.
+  claim @is_worn_from(old self)
   claim result == min(Int(millimeters), old @stack.size - outer_layer_start(old @stack))
+
+  // Answer.
+  claim result == old @stack.size - @stack.size
 
   lost = min(Int(millimeters), @stack.size - outer_layer_start(@stack))
   @stack.truncate(@stack.size - lost)
@@ -79,9 +91,13 @@ pub fn Side.wear(edit self, millimeters: u8) -> Int {
 // Melts a millimeter of snow, unless something covers it. Returns whether any melted.
 pub fn Side.melt(edit self) -> Bool {
   claim @skin() == (old self).skin().warmed()
-  claim result == (old @stack.last() == some(Material.snow))
+
+  // Rule: it loses 1 mm from the outside, just if its outer layer is snow.
+  claim @is_worn_from(old self)
   claim @stack.size == old @stack.size - (if result { 1 } else { 0 })
-  claim @is_worn_from(old self) and @bruise == old @bruise
+
+  // Answer.
+  claim result == (old @stack.last() == some(Material.snow))
 
   @outermost() == some(Material.snow) and @wear(1) == 1
 }
@@ -89,12 +105,16 @@ pub fn Side.melt(edit self) -> Bool {
 // Hardens the outer layer if it's wet mud, and returns whether it was.
 pub fn Side.bake(edit self) -> Bool {
   claim @skin() == (old self).skin().baked()
-  claim result == (old @stack.last() == some(Material.mud))
-  claim @stack.size == old @stack.size and @bruise == old @bruise
+
+  // Rule: the outer layer of mud bakes where it is, and no other layer changes.
+  claim @stack.size == old @stack.size
   claim every at, was in old @stack {
     is_baked = result and at >= outer_layer_start(old @stack)
     if is_baked { was == :mud and @stack[at] == :clay } else { @stack[at] == was }
   }
+
+  // Answer.
+  claim result == (old @stack.last() == some(Material.mud))
 
   if @outermost() != some(Material.mud) { return false }
   start = outer_layer_start(@stack)
@@ -103,19 +123,23 @@ pub fn Side.bake(edit self) -> Bool {
 }
 
 // What a blow did to the side that it met.
-pub data Impact { blow: Blow, protection: Int, bruise: Int, chipped: Material? }
+pub data Impact { protection: Int, bruise: Int, chipped: Material? }
 
 // The whole coat meets the blow, and only then does some of it come off.
 pub fn Side.strike(edit self, blow: Blow) -> Impact {
-  claim @skin() == (old self).skin().struck(blow) and result.chipped == old @stack.last()
-  claim result.blow == blow and result.protection == (old self).protection(blow.kind)
+  claim @skin() == (old self).skin().struck(blow)
+
+  // Rule: an impact bruises only if it exceeds the protection on that side, and by just that much.
+  claim (@bruise > old @bruise) == (blow.force > (old self).protection(blow.kind))
   claim result.bruise == max(0, blow.force - result.protection)
-  claim @bruise == old @bruise + result.bruise
+
+  // Rule: any blow chips a coated side, from the outside, and stops at the layer underneath.
+  claim old @stack.is_empty() or @stack.size < old @stack.size
   claim @is_worn_from(old self) and @stack.size >= outer_layer_start(old @stack)
 
-  // A blow that the coat can stop leaves no mark, and any blow chips a coated side.
-  claim (@bruise > old @bruise) == (blow.force > (old self).protection(blow.kind))
-  claim old @stack.is_empty() or @stack.size < old @stack.size
+  // Answer.
+  claim result.protection == (old self).protection(blow.kind)
+  claim @bruise == old @bruise + result.bruise and result.chipped == old @stack.last()
 
   protection = @protection(blow.kind)
   bruise = max(0, Int(blow.force) - protection)
@@ -125,5 +149,5 @@ pub fn Side.strike(edit self, blow: Blow) -> Impact {
     _ = @wear(if blow.kind == :thud { material.chips } else { 1 })
   }
 
-  Impact { blow, protection, bruise, chipped }
+  Impact { protection, bruise, chipped }
 }
