@@ -16,7 +16,7 @@ const gravity = 2400.0
 const hop_seconds = 0.46
 const drop_height = 210.0
 
-// A coasting orange only ever gets slower, so under this speed it counts as having stopped.
+// A coasting orange never quite gets down to 0, so under this speed it counts as having stopped.
 const stopping_speed = 8.0
 
 // Five sides to a hop brings all eight down in turn, as a star is drawn.
